@@ -1,0 +1,17 @@
+# Notes
+
+## Open questions about the spec
+- **At which end does the player untangle?** The spec doesn't say. Here the dogs cross the leashes at their end, and the player passes them at the hand. So the oldest crossings come undone first, and a pass never moves a dog.
+- **What blocks a crossing?** Here it's any crossing that shares a lane with it. Crossings of two separate pairs slide past each other. No other braid move is made, so a tangle that only a three-leash slide would undo has to be unpicked one crossing at a time.
+- **What does hitting an obstacle do?** The spec ends a walk only by a knot. Here a bump startles the dogs into more crossings, and the walk goes on.
+- **Why ever come down?** The spec names only things to stride over. Here some things hang overhead too, or the best play would be to stay as tall as possible.
+- **Which leash is highlighted in a tie?** Just one: the one that's uppermost at the hand.
+
+## Rules that must always hold
+1. Every crossing is kept, in order, until it cancels. It cancels only against its opposite, with no blocking crossing between them, and then it always does.
+2. A leash loses one slack for each crossing that it's in, and gets it back when that crossing is undone.
+3. I'm never taller than the leash with the least slack allows, and I can always get that tall.
+4. The leash with the least slack is always highlighted.
+5. Any tangle short of a knot can be undone with my keys, and passing leashes never moves a dog.
+6. The walk ends when a leash runs out of slack, and only then. My score is the whole blocks covered by then.
+7. The street is fair: every obstacle can be passed at some height, and there's time to get there from the last one.
