@@ -1,8 +1,21 @@
 // The braid of the five leashes. The dogs add crossings at their end, and the walker at the hand.
-import ./crossing { Crossing, Gap, Way }
+import ./crossing { Crossing, Gap, Lane, Way, lane_count }
+import ./dog { Dog }
+import ./leash_spec { end_lane, is_beside, swapped, times_crossed }
 
-// `crossings` runs from the hand to the dogs.
-pub type Braid { pub readonly crossings: List<Crossing> = [] }
+// The slack of a leash that isn't in any crossing.
+pub const full_slack = 9
+
+// A leash is known by the lane in which it leaves the hand.
+pub type Handle = Lane
+
+pub type Braid {
+  // In order from the hand to the dogs.
+  pub readonly crossings: List<Crossing> = [],
+  // The dog that each handle leads to.
+  pub readonly dogs: [Dog; lane_count] = [:pip, :otis, :mabel, :ziggy, :bean],
+}
+  claim every dog: Dog { @dogs.has(dog) }
   // Two crossings that could cancel are never left in the braid.
   claim every last in 0..@crossings.size {
     every first in 0..last {
@@ -34,7 +47,88 @@ spec fn cancels_from_hand(crossings: [Crossing], index: Int, added: Crossing) ->
     and is_clear(crossings, 0, index, added.gap)
 }
 
+// Whether one leash fares as it should when the dogs beside `gap` change places.
+spec fn moves_dogs(before: [Crossing], after: [Crossing], gap: Int, handle: Int) -> Bool {
+  lane = end_lane(before, handle)
+  change = if is_beside(gap, lane) { after.size - before.size } else { 0 }
+  end_lane(after, handle) == swapped(gap, lane)
+    and times_crossed(after, handle) == times_crossed(before, handle) + change
+}
+
+// Whether one leash fares as it should when the handles beside `gap` change places.
+spec fn moves_handles(before: [Crossing], after: [Crossing], gap: Int, handle: Int) -> Bool {
+  change = if is_beside(gap, handle) { after.size - before.size } else { 0 }
+  end_lane(after, swapped(gap, handle)) == end_lane(before, handle)
+    and times_crossed(after, swapped(gap, handle)) == times_crossed(before, handle) + change
+}
+
 pub fn Braid.new() -> Braid { Braid {} }
+
+pub fn Braid.handle_of(self, dog: Dog) -> Handle {
+  @dogs.find(dog) else panic("every dog is on a leash")
+}
+
+// Follows a leash from the hand. Returns its dog's lane, and the number of crossings on the way.
+fn Braid.follow(self, handle: Handle) -> (Lane, Size) {
+  claim result.0 == end_lane(@crossings, handle) and result.1 == times_crossed(@crossings, handle)
+
+  var lane: Lane = handle, count: Size = 0
+  for index, each in @crossings {
+    invariant lane == end_lane(@crossings[..index], handle)
+    invariant count == times_crossed(@crossings[..index], handle)
+
+    prove @crossings[..index + 1][..index] == @crossings[..index]
+    if each.touches(lane) { count += 1 }
+    lane = each.lane_after(lane)
+  }
+
+  (lane, count)
+}
+
+// The lane that the dog on this leash is in.
+pub fn Braid.dog_lane(self, handle: Handle) -> Lane { @follow(handle).0 }
+
+pub fn Braid.slack(self, handle: Handle) -> Int {
+  claim result == full_slack - times_crossed(@crossings, handle)
+
+  full_slack - @follow(handle).1
+}
+
+// The leash with the least slack. In a tie, it's the uppermost at the hand.
+pub fn Braid.tightest(self) -> Handle {
+  claim every other in 0..lane_count { @slack(result) <= @slack(other) }
+  claim every other in 0..result { @slack(result) < @slack(other) }
+
+  var found: Handle = 0
+  for handle in 1..lane_count {
+    invariant found < handle
+    invariant every other in 0..handle {
+      times_crossed(@crossings, other) <= times_crossed(@crossings, found)
+    }
+
+    invariant every other in 0..found {
+      times_crossed(@crossings, other) < times_crossed(@crossings, found)
+    }
+
+    if @slack(handle) < @slack(found) { found = handle }
+  }
+
+  found
+}
+
+pub fn Braid.least_slack(self) -> Int {
+  claim result == least_slack_of(@crossings)
+
+  @slack(@tightest())
+}
+
+pub spec fn least_slack_of(crossings: [Crossing]) -> Int {
+  most = max(
+    max(times_crossed(crossings, 0), times_crossed(crossings, 1)),
+    max(times_crossed(crossings, 2), max(times_crossed(crossings, 3), times_crossed(crossings, 4))),
+  )
+  full_slack - most
+}
 
 // Returns the index of the crossing that the dogs would undo by making this one.
 pub fn Braid.undone_by_dogs(self, added: Crossing) -> Size? {
@@ -52,10 +146,19 @@ pub fn Braid.cross_dogs(edit self, added: Crossing) {
   claim (any i in 0..before.size { cancels_from_dogs(before, i, added) })
     or @crossings == before + [added]
 
+  // Just those two dogs move, and just their leashes lose one slack or get one back.
+  claim @dogs == old @dogs
+  claim every handle in 0..lane_count { moves_dogs(before, @crossings, added.gap, handle) }
+
   if @undone_by_dogs(added) is some(index) {
     @crossings.remove(index)
+    prove @crossings == before[..index] + before[index + 1..]
+    prove every handle in 0..lane_count { moves_dogs(before, @crossings, added.gap, handle) } by {
+      leash_spec.slides_to_dogs(before, index, handle)
+    }
   } else {
     @crossings.push(added)
+    prove @crossings[..before.size] == before
   }
 }
 
@@ -81,9 +184,27 @@ pub fn Braid.pass(edit self, gap: Gap, way: Way) {
   claim (any i in 0..before.size { cancels_from_hand(before, i, added) })
     or @crossings == [added] + before
 
+  // The nearest crossing can always be undone, so no tangle is stuck.
+  claim if before.first() == some(Crossing { gap, way }) { @crossings == before[1..] }
+
+  // No dog moves, and just the two leashes that were passed lose one slack or get one back.
+  claim every handle in 0..lane_count { moves_handles(before, @crossings, gap, handle) }
+  claim every handle in 0..lane_count { @dogs[swapped(gap, handle)] == (old @dogs)[handle] }
+
   if @undone_by_pass(gap, way) is some(index) {
     @crossings.remove(index)
+    prove @crossings == before[..index] + before[index + 1..]
+    prove every handle in 0..lane_count { moves_handles(before, @crossings, gap, handle) } by {
+      leash_spec.slides_to_hand(before, index, handle)
+    }
   } else {
     @crossings.insert(0, made_by_pass(gap, way))
+    prove @crossings == [added] + before
+    prove every handle in 0..lane_count { moves_handles(before, @crossings, gap, handle) } by {
+      leash_spec.follows_on([added], before, swapped(gap, handle))
+      leash_spec.follows_one(added, swapped(gap, handle))
+    }
   }
+
+  @dogs.swap(gap, gap + 1)
 }

@@ -87,3 +87,29 @@ test "the braid agrees with a model that tries every pair" (moves: List<Move>) {
     expect braid.crossings.map(as_number) == word
   }
 }
+
+fn Braid.slacks(self) -> List<Int> { Dog.all.map(dog => @slack(@handle_of(dog))) }
+
+fn Braid.lanes(self) -> List<Int> { Dog.all.map(dog => Int(@dog_lane(@handle_of(dog)))) }
+
+test "a dog that cuts across the others has the tightest leash" {
+  braid = woven([over(3), under(2), over(1)])
+  expect braid.lanes() == [0, 2, 3, 4, 1]
+  expect braid.slacks() == [9, 8, 8, 8, 6]
+  expect braid.dogs[braid.tightest()] == :bean and braid.least_slack() == 6
+}
+
+test "in a tie, the tightest leash is the uppermost at the hand" {
+  expect Braid.new().tightest() == 0
+  expect woven([over(2)]).tightest() == 2
+}
+
+test "passing the nearest crossing each time undoes any tangle, and moves no dog" (
+  moves: List<Move>,
+) {
+  var braid = Braid.new()
+  for move in moves { braid.make(move) }
+  lanes = braid.lanes()
+  for _ in 0..braid.crossings.size { braid.pass(braid.crossings[0].gap, braid.crossings[0].way) }
+  expect braid.crossings == [] and braid.slacks() == [9, 9, 9, 9, 9] and braid.lanes() == lanes
+}

@@ -23,3 +23,8 @@ pub fn Crossing.touches(self, lane: Lane) -> Bool { lane == @gap or lane == @gap
 pub fn Crossing.blocks(self, other: Crossing) -> Bool {
   @touches(other.gap) or @touches(other.gap + 1)
 }
+
+// Where a leash that comes into the crossing in this lane leaves it.
+pub fn Crossing.lane_after(self, lane: Lane) -> Lane {
+  if lane == @gap { @gap + 1 } else if lane == @gap + 1 { @gap } else { lane }
+}
