@@ -1,0 +1,113 @@
+// One walk, from the first step to the knot.
+import random
+import ./braid { Braid, full_slack, least_slack_of }
+import ./crossing { Crossing, Gap, Way }
+import ./street { Smell, Street, block_length }
+
+// How many rows the legs grow or shrink in one step.
+pub const leg_speed = 2
+
+// A dog picks up a smell this many steps before it, and then changes lanes once every few steps.
+const scent_range = 14
+const steps_per_swerve = 3
+
+pub type Height = Int where 1 <= it <= full_slack
+
+pub type Walk {
+  pub readonly street: Street,
+  rng: random.Rng,
+  pub readonly braid: Braid = Braid.new(),
+  // The number of steps so far.
+  pub readonly distance: Size = 0,
+  // The length of the legs, in rows.
+  pub readonly height: Int = 1,
+  // The legs head for this, as far as the leashes let them.
+  pub readonly wanted_height: Height = 1,
+}
+  // The walker is never taller than the tightest leash allows, and no leash has less than no slack.
+  claim 0 <= @height <= least_slack_of(@braid.crossings)
+  // Only a knot takes the walker's legs away.
+  claim (@height == 0) == (least_slack_of(@braid.crossings) == 0)
+
+pub fn Walk.new(seed: Int) -> Walk { Walk { street: Street { seed }, rng: random.new(seed) } }
+
+pub fn Walk.greatest_height(self) -> Int { @braid.least_slack() }
+
+pub fn Walk.is_knotted(self) -> Bool {
+  claim result == (least_slack_of(@braid.crossings) == 0)
+
+  @braid.least_slack() == 0
+}
+
+// The score.
+pub fn Walk.blocks(self) -> Size { @distance / block_length }
+
+// The time between steps. The dogs pull harder with each block.
+pub fn Walk.pace(self) -> Duration { Duration.from_ms(100 - 3 * min(@blocks(), 15)) }
+
+pub fn Walk.reach_for(edit self, height: Height) { @wanted_height = height }
+
+pub fn Walk.reach_higher(edit self) { @wanted_height = min(@wanted_height + 1, full_slack) }
+
+// This counts from where the legs would stop, so it has an effect even if the leashes hold them
+// down.
+pub fn Walk.reach_lower(edit self) {
+  @wanted_height = max(min(@wanted_height, @greatest_height()) - 1, 1)
+}
+
+pub fn Walk.pass(edit self, gap: Gap, way: Way) {
+  // A knot is final.
+  claim if (old self).is_knotted() { identical(self, old self) }
+  claim @distance == old @distance
+
+  if @is_knotted() { return }
+  @braid.pass(gap, way)
+  @height = min(@height, @braid.least_slack())
+}
+
+pub fn Walk.step(edit self) {
+  // A knot is final, and nothing else stops the walk.
+  claim if (old self).is_knotted() {
+    identical(self, old self)
+  } else {
+    @distance == old @distance + 1
+  }
+
+  if @is_knotted() { return }
+  @distance += 1
+  @move_legs()
+  if @distance % steps_per_swerve == 0 { @chase_smell() }
+}
+
+fn Walk.move_legs(edit self) {
+  // The legs get all the way to the limit if that's wanted, and they waste no time.
+  spec goal = min(old @wanted_height, least_slack_of(old @braid.crossings))
+  claim (@height - goal).abs() == max((old @height - goal).abs() - leg_speed, 0)
+
+  target = min(@wanted_height, @greatest_height())
+  @height += (target - @height).clamp(-leg_speed, leg_speed)
+}
+
+// The smell that a dog has picked up, if there is one.
+pub fn Walk.chased_smell(self) -> Smell? {
+  smell = @street.next_smell(@distance)
+  if smell.distance - @distance <= scent_range { smell } else { none }
+}
+
+// The dog moves one lane toward its smell, by hopping over its neighbor or diving under.
+fn Walk.chase_smell(edit self) {
+  proved require not @is_knotted()
+
+  smell = @chased_smell() else return
+  lane = @braid.dog_lane(@braid.handle_of(smell.dog))
+  if lane == smell.lane { return }
+  way: Way = if @rng.chance(0.5) { :over } else { :under }
+  @cross_dogs(Crossing { gap: if lane < smell.lane { lane } else { lane - 1 }, way })
+}
+
+fn Walk.cross_dogs(edit self, added: Crossing) {
+  proved require not @is_knotted()
+
+  @braid.cross_dogs(added)
+  @height = min(@height, @braid.least_slack())
+}
