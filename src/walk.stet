@@ -1,15 +1,21 @@
 // One walk, from the first step to the knot.
 import random
 import ./braid { Braid, full_slack, least_slack_of }
-import ./crossing { Crossing, Gap, Way }
-import ./street { Smell, Street, block_length }
+import ./crossing { Crossing, Gap, Way, lane_count }
+import ./street { Obstacle, Smell, Street, block_length }
 
 // How many rows the legs grow or shrink in one step.
 pub const leg_speed = 2
 
+// There's time between two obstacles to get from any height to any other.
+claim leg_speed * street.clear_length >= full_slack - 1
+
 // A dog picks up a smell this many steps before it, and then changes lanes once every few steps.
 const scent_range = 14
 const steps_per_swerve = 3
+
+// How many crossings the dogs make when a bump startles them.
+pub const crossings_per_bump = 3
 
 pub type Height = Int where 1 <= it <= full_slack
 
@@ -23,6 +29,8 @@ pub type Walk {
   pub readonly height: Int = 1,
   // The legs head for this, as far as the leashes let them.
   pub readonly wanted_height: Height = 1,
+  // The obstacle that the walker last bumped into.
+  pub readonly bumped: Obstacle? = none,
 }
   // The walker is never taller than the tightest leash allows, and no leash has less than no slack.
   claim 0 <= @height <= least_slack_of(@braid.crossings)
@@ -73,17 +81,19 @@ pub fn Walk.step(edit self) {
     @distance == old @distance + 1
   }
 
+  // The legs head for the wanted height at full speed, and only the tightest leash holds them back.
+  spec goal = min(old @wanted_height, least_slack_of(old @braid.crossings))
+  spec moved = max(min(goal, old @height + leg_speed), old @height - leg_speed)
+  claim @height == min(moved, least_slack_of(@braid.crossings))
+
   if @is_knotted() { return }
   @distance += 1
   @move_legs()
   if @distance % steps_per_swerve == 0 { @chase_smell() }
+  if @obstacle_in_way() is some(obstacle) { @bump(obstacle) }
 }
 
 fn Walk.move_legs(edit self) {
-  // The legs get all the way to the limit if that's wanted, and they waste no time.
-  spec goal = min(old @wanted_height, least_slack_of(old @braid.crossings))
-  claim (@height - goal).abs() == max((old @height - goal).abs() - leg_speed, 0)
-
   target = min(@wanted_height, @greatest_height())
   @height += (target - @height).clamp(-leg_speed, leg_speed)
 }
@@ -101,8 +111,34 @@ fn Walk.chase_smell(edit self) {
   smell = @chased_smell() else return
   lane = @braid.dog_lane(@braid.handle_of(smell.dog))
   if lane == smell.lane { return }
-  way: Way = if @rng.chance(0.5) { :over } else { :under }
-  @cross_dogs(Crossing { gap: if lane < smell.lane { lane } else { lane - 1 }, way })
+  @cross_dogs(Crossing { gap: if lane < smell.lane { lane } else { lane - 1 }, way: @random_way() })
+}
+
+// An obstacle counts only once, however long the walker scrapes along it.
+fn Walk.obstacle_in_way(self) -> Obstacle? {
+  obstacle = try @street.obstacle_at(@distance)
+  if obstacle.kind.lets_by(@height) or @bumped == obstacle { none } else { obstacle }
+}
+
+// The dogs scatter.
+fn Walk.bump(edit self, obstacle: Obstacle) {
+  // A bump never loosens the tightest leash.
+  claim least_slack_of(@braid.crossings) <= least_slack_of(old @braid.crossings)
+  claim @height == min(old @height, least_slack_of(@braid.crossings))
+
+  @bumped = obstacle
+  for _ in 0..crossings_per_bump {
+    invariant least_slack_of(@braid.crossings) <= least_slack_of(old @braid.crossings)
+    invariant @height == min(old @height, least_slack_of(@braid.crossings))
+
+    if @is_knotted() { return }
+    drawn = Crossing { gap: @rng.below(lane_count - 1), way: @random_way() }
+    @cross_dogs(if @braid.undone_by_dogs(drawn) is none { drawn } else { drawn.opposite() })
+  }
+}
+
+fn Walk.random_way(edit self) -> Way {
+  if @rng.chance(0.5) { :over } else { :under }
 }
 
 fn Walk.cross_dogs(edit self, added: Crossing) {

@@ -10,6 +10,16 @@ fn Walk.undo_nearest(edit self) {
   if @braid.crossings.first() is some(nearest) { @pass(nearest.gap, nearest.way) }
 }
 
+// This player only starts for an obstacle's height once the last one is behind them.
+fn Walk.step_perfectly(edit self) {
+  if @street.obstacle_on(@distance / street.lot_length) is some(next) {
+    @reach_for(next.kind.lowest)
+  }
+
+  @step()
+  @undo_nearest()
+}
+
 test "the legs shoot up to full height in four steps" {
   var walk = Walk.new(1)
   walk.reach_for(9)
@@ -53,11 +63,7 @@ test "the ninth crossing of a leash is a knot, and nothing moves after it" {
 test "each dog gets to its smells" (seed: Int) {
   var walk = Walk.new(seed)
   for smell in walk.street.smells_in(0) {
-    while walk.distance < smell.distance {
-      walk.step()
-      walk.undo_nearest()
-    }
-
+    while walk.distance < smell.distance { walk.step_perfectly() }
     expect walk.braid.dog_lane(walk.braid.handle_of(smell.dog)) == smell.lane
   }
 
@@ -68,4 +74,52 @@ test "dogs that are left to themselves tie a knot" {
   var walk = Walk.new(each(0..20))
   walk.take_steps(10 * block_length)
   expect walk.is_knotted()
+}
+
+// Walks up to the first block's bus shelter with loose leashes, and takes the first step onto it.
+fn walk_onto_shelter(seed: Int, height: Height) -> (Walk, Obstacle) {
+  var walk = Walk.new(seed)
+  shelter = walk.street.obstacle_on(2) else panic("the lot is empty")
+  while walk.distance < shelter.start {
+    while not walk.braid.crossings.is_empty() { walk.undo_nearest() }
+    if walk.distance == shelter.start - street.clear_length { walk.reach_for(height) }
+    walk.step()
+  }
+
+  (walk, shelter)
+}
+
+test "legs of six rows clear a bus shelter, and legs of five don't" (seed: Int, height: Height) {
+  (walk, shelter) = walk_onto_shelter(seed, height)
+  expect (walk.bumped == shelter) == (height <= 5)
+}
+
+test "a bump adds three crossings, once for each obstacle" {
+  var (walk, shelter) = walk_onto_shelter(each(0..10), 1)
+  by_dogs = if walk.distance % steps_per_swerve == 0 { 1 } else { 0 }
+  expect 3 <= walk.braid.crossings.size <= 3 + by_dogs
+  while walk.distance < shelter.end() {
+    while not walk.braid.crossings.is_empty() { walk.undo_nearest() }
+    walk.step()
+    expect walk.braid.crossings.size <= 1
+  }
+}
+
+test "a walker at full height bumps into whatever hangs overhead" {
+  var walk = Walk.new(1)
+  walk.reach_for(9)
+  while walk.bumped is none {
+    walk.step()
+    walk.undo_nearest()
+  }
+
+  expect walk.bumped?.kind.highest is some(highest) and highest < 9
+}
+
+test "a perfect player never bumps into anything" {
+  var walk = Walk.new(each(0..5))
+  while walk.blocks() < 25 {
+    walk.step_perfectly()
+    expect walk.bumped is none and not walk.is_knotted()
+  }
 }
