@@ -1,0 +1,38 @@
+// What each key does.
+import extra/term_ui as ui
+import ./braid { full_slack }
+import ./crossing { Way, lane_count }
+import ./game { Game }
+import ./keys { pass_key }
+import ./walk { Walk }
+
+pub fn handle_keys(edit game: Game) {
+  if game.phase() is :walking {
+    steer(edit game.walk)
+
+    // Q is next to A, so a slip of the finger only pauses.
+    if ui.is_pressed(:char(' ')) or ui.is_pressed(:escape) or is_letter_pressed('Q') {
+      game.pause()
+    }
+  } else {
+    if ui.is_pressed(:char(' ')) or ui.is_pressed(:enter) { game.go() }
+    if is_letter_pressed('Q') { ui.quit() }
+  }
+}
+
+fn steer(edit walk: Walk) {
+  if ui.is_pressed(:up) { walk.reach_higher() }
+  if ui.is_pressed(:down) { walk.reach_lower() }
+  if ui.is_pressed(:right) { walk.reach_for(full_slack) }
+  if ui.is_pressed(:left) { walk.reach_for(1) }
+  for gap in 0..lane_count - 1 {
+    for way in Way.all {
+      if is_letter_pressed(pass_key(gap, way)) { walk.pass(gap, way) }
+    }
+  }
+}
+
+// Caps Lock makes no difference.
+fn is_letter_pressed(capital: Char) -> Bool {
+  ui.is_pressed(:char(capital.lower_ascii())) or ui.is_pressed(:char(capital))
+}

@@ -1,0 +1,53 @@
+import ./crossing { Crossing }
+import ./player { Player, down, left, right, up }
+
+test "nothing moves before the start or during a pause" {
+  var player = Player.new(1)
+  player.press("a{up}")
+  player.wait(3)
+  expect player.game.walk.distance == 0
+  player.press(" ")
+  player.wait(3)
+  player.press(each(" ", "\x1b", "q"))
+  player.press("a{up}")
+  player.wait(3)
+  expect player.game.walk.distance == 3 and not player.session.has_quit()
+  player.press(" ")
+  player.wait(1)
+  walk = player.game.walk
+  expect walk.distance == 4 and walk.height == 1 and walk.braid.crossings == []
+}
+
+test "the arrows work the legs" {
+  var player = Player.new(1)
+  player.press(" ")
+  for (keys, height) in [(up + up, 3), (down + "", 2), (right + "", 9), (left + "", 1)] {
+    player.press(keys)
+    player.wait(4)
+    expect player.game.walk.height == height
+  }
+}
+
+test "each pair of leashes has a key for over, and one for under that undoes it" {
+  gap = each(0..4)
+  var player = Player.new(1)
+  player.press(" " + each("asdf", "ASDF")[gap..gap + 1])
+  expect player.game.walk.braid.crossings == [Crossing { gap, way: :under }]
+  player.press("zxcv"[gap..gap + 1])
+  expect player.game.walk.braid.crossings == []
+}
+
+test "it takes a second Q to quit in the middle of a walk" {
+  var player = Player.new(1)
+  player.press(" qq")
+  expect player.session.has_quit()
+}
+
+test "Space after a knot starts a new walk on another street" {
+  var player = Player.new(1)
+  player.press(" aaaaaaaaa")
+  expect player.game.phase() is :knotted
+  player.press(" ")
+  expect player.game.phase() is :walking and player.game.walk.street.seed == 2
+  expect player.game.walk.greatest_height() == 9
+}

@@ -1,0 +1,34 @@
+// Plays the game through its screen and keys, with no terminal.
+import extra/term_ui as ui
+import extra/tui { Frame }
+import ./game { Game }
+import ./view
+
+pub data Player { game: Game, session: ui.Session }
+
+pub fn Player.new(seed: Int, size: (Int, Int) = (80, 24)) -> Player {
+  Player { game: Game.new(seed), session: ui.Session.new(size) }
+}
+
+pub fn Player.look(edit self) -> Frame {
+  @session.render((edit provider) => with ui.View = edit provider { view.show(edit @game) })
+}
+
+pub fn Player.sees(edit self, text: Str) -> Bool { @look().text().contains(text) }
+
+pub fn Player.press(edit self, keys: Str) {
+  @session.send_keys(keys)
+  _ = @look()
+}
+
+pub fn Player.wait(edit self, steps: Int) {
+  for _ in 0..steps {
+    @session.advance(@game.walk.pace())
+    _ = @look()
+  }
+}
+
+pub const up = "\x1b[A"
+pub const down = "\x1b[B"
+pub const right = "\x1b[C"
+pub const left = "\x1b[D"

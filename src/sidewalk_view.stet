@@ -1,0 +1,72 @@
+// Draws the sidewalk from above: the paving, the smells, the leashes and the dogs.
+import ./braid { Handle }
+import ./canvas { Canvas, Color, Ink }
+import ./crossing { lane_count }
+import ./dog { Dog }
+import ./leash_view { color_of, lane_row }
+import ./street { block_length }
+import ./walk { Walk }
+
+const paving: Color = 235
+const joint: Color = 236
+const slab_length = 12
+
+const dog_width = 7
+
+// The keys that undo crossings are shown for this many blocks.
+const blocks_with_hints = 3
+
+// A dog's back and head, and then its legs in two strides.
+table sprite(dog: Dog) -> [Str; 3] {
+  :pip   => ["  ▚  ▟▄", "  ▐▛▀█ ", "  ▞▀▀▚ "]
+  :otis  => ["▖    ▟▄", "▜▛▀▀▜▛ ", "▟▀▀▀▀▙ "]
+  :mabel => [" ●  ▐█▄", " ▐▛▀▜▌ ", " ▞▀▀▀▚ "]
+  :ziggy => ["▚▄▄▄▟█▀", "▐▛▀▀▜▌ ", "▞▀▀▀▀▚ "]
+  :bean  => [" ▗▄▄▙▙▖", " ▐▛▀▜▘ ", " ▞▀▀▚▘ "]
+}
+
+// A wider screen gives half of its extra room to the braid, and half to the smells.
+fn dog_column(columns: Size) -> Int { 19 + columns / 2 }
+
+pub fn paint(walk: Walk, columns: Size) -> Canvas {
+  var canvas = Canvas.new(columns, leash_view.rows, paving)
+  for column in leash_view.handle_column(0) + 1..columns {
+    if (walk.distance + column) % slab_length == 0 { canvas.fill(column, 0, 1, canvas.rows, joint) }
+  }
+
+  draw_smells(edit canvas, walk)
+  leash_view.draw_labels(edit canvas, walk.braid)
+  dogs = dog_column(columns)
+  crossings = leash_view.crossing_columns(walk.braid.crossings.size, dogs)
+  for handle in 0..lane_count { draw_dog(edit canvas, walk, handle, crossings) }
+
+  if walk.blocks() < blocks_with_hints { leash_view.draw_hints(edit canvas, walk.braid, crossings) }
+  canvas
+}
+
+fn draw_dog(edit canvas: Canvas, walk: Walk, handle: Handle, crossings: [Int]) {
+  dog = walk.braid.dogs[handle]
+  row = lane_row(walk.braid.dog_lane(handle))
+  column = dog_column(canvas.columns)
+  back = sprite(dog)[0]
+  legs = sprite(dog)[1 + (walk.distance / 2 + Int(dog)) % 2]
+
+  // The leash runs on to the hind legs of a short dog.
+  indent = legs.size - legs.trim_start().size
+  leash_view.draw_leash(edit canvas, walk.braid, handle, crossings, column + indent)
+  canvas.stamp(column, row - 1, back, Ink { color: color_of(dog) })
+  canvas.stamp(column, row, legs, Ink { color: color_of(dog) })
+}
+
+// A smell arrives at the dogs' noses when the walker has gone its distance.
+fn draw_smells(edit canvas: Canvas, walk: Walk) {
+  nose = dog_column(canvas.columns) + dog_width
+  for block in walk.blocks()..=(walk.distance + canvas.columns - nose) / block_length {
+    for smell in walk.street.smells_in(block) {
+      if smell.distance <= walk.distance { continue }
+      ink = Ink { color: color_of(smell.dog), bold: walk.chased_smell() == smell }
+      column = nose + smell.distance - walk.distance - 1
+      canvas.write(column, lane_row(smell.lane), "≈{smell.dog.favorite_smell}", ink)
+    }
+  }
+}
