@@ -1,13 +1,39 @@
 // What the screen shows.
 import extra/term_ui as ui
+import extra/tui { Frame, Style }
 import ./controls
 import ./game { Game }
+import ./leash_view
 import ./sidewalk_view
+import ./street_view
+
+// There's room for the tallest walker and the longest braid.
+const min_columns = 80
+const min_rows = 24
 
 // This runs again after every key or timer, so the game changes only inside a handler.
 pub fn show(edit game: Game) {
   controls.handle_keys(edit game)
-  if game.phase() is :walking and ui.every("step", game.walk.pace()) { game.walk.step() }
-  ui.label("THE VERY TALL DOG WALKER")
-  ui.canvas((edit frame) => sidewalk_view.paint(game.walk, frame.columns).show(edit frame, 0))
+  ui.with_size((columns, rows) => {
+    has_room = columns >= min_columns and rows >= min_rows
+    if game.phase() is :walking and ui.every("step", game.walk.pace()) {
+      if has_room { game.walk.step() } else { game.pause() }
+    }
+
+    if has_room {
+      ui.canvas((edit frame) => draw(edit frame, game))
+    } else {
+      ui.text(
+        "The walker needs {min_columns} columns and {min_rows} rows. Enlarge the window, or press Q to quit."
+      )
+    }
+  })
+}
+
+// The street takes whatever rows the sidewalk and the two bars leave.
+fn draw(edit frame: Frame, game: Game) {
+  street_rows = frame.rows - leash_view.rows - 2
+  frame.put(0, 0, "THE VERY TALL DOG WALKER", Style {})
+  street_view.paint(game.walk, frame.columns, street_rows).show(edit frame, 1)
+  sidewalk_view.paint(game.walk, frame.columns).show(edit frame, 1 + street_rows)
 }

@@ -1,0 +1,124 @@
+// Draws the street from the side: the skyline, the obstacles and the walker. Levels are rows
+// counted up from the ground, where the walker's shoes are on level 1.
+import random
+import ./canvas { Canvas, Color, Ink }
+import ./crossing { lane_count }
+import ./leash_view { falling, handle_column, look_of, rising }
+import ./obstacle_art { Picture }
+import ./street { Obstacle, lot_length }
+import ./walk { Walk }
+
+const sky: Color = 17
+const building_width = 14
+
+// The walker's coat, head and hat are on top of the legs.
+const body_rows = 3
+const walker_column = 5
+
+fn row_of(canvas: Canvas, level: Int) -> Int { canvas.rows - level }
+
+pub fn paint(walk: Walk, columns: Size, rows: Size) -> Canvas {
+  var canvas = Canvas.new(columns, rows, sky)
+  draw_skyline(edit canvas, walk)
+
+  // One leg passes behind an obstacle and the other in front, so that the walker straddles it.
+  draw_leg(edit canvas, walk, -1)
+  for lot in max(walk.distance - walker_column, 0) / lot_length
+      ..=(walk.distance + columns) / lot_length {
+    if walk.street.obstacle_on(lot) is some(obstacle) { draw_obstacle(edit canvas, walk, obstacle) }
+  }
+
+  draw_leg(edit canvas, walk, 1)
+  draw_body(edit canvas, walk)
+  canvas
+}
+
+// The buildings are far off, so they go by slowly. They're only background colors, which keeps
+// them from being taken for obstacles.
+fn draw_skyline(edit canvas: Canvas, walk: Walk) {
+  scrolled = walk.distance / 3
+  for index in scrolled / building_width..=(scrolled + canvas.columns) / building_width {
+    var rng = random.stream(walk.street.seed, -1 - index)
+    left = index * building_width - scrolled
+    height = rng.between(canvas.rows / 3, canvas.rows * 5 / 6)
+    top = row_of(canvas, height)
+    canvas.fill(
+      left,
+      top,
+      building_width - rng.below(3),
+      height,
+      if index % 2 == 0 { 233 } else { 234 },
+    )
+    for row in top + 1..canvas.rows - 1 by 2 {
+      for column in left + 2..left + building_width - 3 by 3 {
+        canvas.fill(column, row, 2, 1, if rng.chance(0.12) { 58 } else { 235 })
+      }
+    }
+  }
+}
+
+fn draw_obstacle(edit canvas: Canvas, walk: Walk, obstacle: Obstacle) {
+  kind = obstacle.kind
+  left = walker_column + obstacle.start - walk.distance
+  if obstacle_art.overhead(kind) is some((picture, support)) {
+    headroom = kind.highest + body_rows
+    middle = left + kind.width / 2
+    match support {
+      :trunk => canvas.fill(middle - 1, row_of(canvas, headroom), 2, headroom, 94)
+      :rope => for row in 0..row_of(canvas, headroom + picture.size) {
+        canvas.put(middle, row, '│', Ink { color: 250 })
+      }
+    }
+
+    draw_picture(edit canvas, picture, left, headroom + 1)
+  }
+
+  draw_picture(edit canvas, obstacle_art.standing(kind), left, 1)
+}
+
+fn draw_picture(edit canvas: Canvas, picture: Picture, left: Int, bottom_level: Int) {
+  top = row_of(canvas, bottom_level + picture.size - 1)
+  for index, (color, text) in picture { canvas.stamp(left, top + index, text, Ink { color }) }
+}
+
+// `side` is -1 for the far leg and 1 for the near one. They take turns to swing out at the knee.
+fn draw_leg(edit canvas: Canvas, walk: Walk, side: Int) {
+  ink = Ink { color: if side < 0 { 248 } else { 231 } }
+  hip = walker_column + side
+  knee = (walk.height + 1) / 2
+  swing = if (walk.distance / 2 % 2 == 0) == (side < 0) { side } else { 0 }
+  for level in 2..=walk.height {
+    row = row_of(canvas, level)
+    if level > knee {
+      canvas.put(hip, row, if level == walk.height { '║' } else { '┃' }, ink)
+    } else if level == knee and swing != 0 {
+      canvas.put(hip + swing, row, if swing > 0 { falling } else { rising }, ink)
+    } else {
+      canvas.put(hip + swing, row, '│', ink)
+    }
+  }
+
+  if walk.height > 0 { canvas.put(hip + swing, row_of(canvas, 1), '▙', ink) }
+}
+
+fn draw_body(edit canvas: Canvas, walk: Walk) {
+  coat = row_of(canvas, walk.height + 1)
+  face = if walk.is_knotted() {
+    "(x_x)"
+  } else if walk.greatest_height() <= 3 {
+    "(°o°)"
+  } else {
+    "(•‿•)"
+  }
+
+  canvas.write(walker_column - 2, coat - 2, "▄███▄", Ink { color: 141 })
+  canvas.write(walker_column - 2, coat - 1, face, Ink { color: 223, bold: true })
+  canvas.write(walker_column - 2, coat, "▐███▙▄", Ink { color: 209 })
+  for handle in 0..lane_count {
+    look = look_of(walk.braid, handle)
+    canvas.put(handle_column(handle), coat, '▄', Ink { color: look.ink.color })
+    for row in coat + 1..canvas.rows {
+      canvas.put(handle_column(handle), row, look.upright, look.ink)
+    }
+  }
+}
