@@ -40,6 +40,10 @@ fn main() -> u8 {
     return io.report(1, "dogwalker: can't use the terminal: {e}")
   }
 
+  if not game.phase() is :title {
+    Console.print("Best walk: {game.best().with_noun("block", "blocks")}")
+  }
+
   match ending {
     :quit => 0
     :interrupted => 130  // as a shell reports Ctrl-C

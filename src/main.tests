@@ -18,6 +18,19 @@ test "q quits, and the terminal is put back" {
   expect Stdout.out.contains("WALKER")
 }
 
+test "the best walk is printed at the end" {
+  run_as_written()
+  Env.arguments = ["--seed", "1"]
+  Stdin.after(1s, " ")
+  Stdin.after(14s, "qq")
+  expect main() == 0 and Stdout.out.ends_with("Best walk: 1 block\n")
+}
+
+test "a seed has to be a number" {
+  Env.arguments = ["--seed", "bacon"]
+  expect main() == 2
+}
+
 test "Ctrl-C isn't a success" {
   run_as_written()
   Stdin.after(1s, "\x03")

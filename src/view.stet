@@ -1,11 +1,12 @@
 // What the screen shows.
 import extra/term_ui as ui
-import extra/tui { Frame, Style }
+import extra/tui { Frame }
 import ./controls
 import ./game { Game }
 import ./leash_view
 import ./sidewalk_view
 import ./street_view
+import ./text_view
 
 // There's room for the tallest walker and the longest braid.
 const min_columns = 80
@@ -33,7 +34,11 @@ pub fn show(edit game: Game) {
 // The street takes whatever rows the sidewalk and the two bars leave.
 fn draw(edit frame: Frame, game: Game) {
   street_rows = frame.rows - leash_view.rows - 2
-  frame.put(0, 0, "THE VERY TALL DOG WALKER", Style {})
-  street_view.paint(game.walk, frame.columns, street_rows).show(edit frame, 1)
+  var street = street_view.paint(game.walk, frame.columns, street_rows)
+  text_view.draw_card(edit street, game)
+
+  text_view.score_bar(game, frame.columns).show(edit frame, 0)
+  street.show(edit frame, 1)
   sidewalk_view.paint(game.walk, frame.columns).show(edit frame, 1 + street_rows)
+  text_view.key_bar(frame.columns).show(edit frame, frame.rows - 1)
 }

@@ -1,3 +1,6 @@
+import ./braid { Braid }
+import ./crossing { Gap, Way }
+import ./keys
 import ./player { Player, right }
 
 fn row_with(frame: Frame, text: Str) -> Size? {
@@ -32,4 +35,72 @@ test "a window that's too small pauses the walk" {
   expect player.sees("needs 80 columns and 24 rows")
   player.session.resize((200, 60))
   expect player.sees("Mabel")
+}
+
+test "a card explains the game, and another shows a pause" {
+  var player = Player.new(1)
+  expect player.sees("THE VERY TALL DOG WALKER")
+  player.press(" ")
+  expect not player.sees("THE VERY TALL DOG WALKER")
+  player.press(" ")
+  expect player.sees("SIT. STAY.")
+}
+
+test "a knot shows the whole blocks covered, and the best outlasts a worse walk" {
+  var player = Player.new(1)
+  player.press(" ")
+  player.wait(119)
+  expect player.sees("Blocks 0")
+  player.wait(1)
+  player.press("a".repeat(20))
+  player.wait(5)
+  expect player.sees("You covered 1 block.") and player.sees("That's your best yet!")
+  player.press(" fffffffff")
+  expect player.sees("Bean's leash ran out") and player.sees("You covered 0 blocks.")
+  expect player.sees("Your best is 1.")
+}
+
+type Action = pass(Gap, Way) | space | wait
+
+// Follows every leash through the crossings, as a player would by eye.
+fn slacks_by_name(braid: Braid) -> Map<Text, Int> {
+  var order = braid.dogs, slacks = Map.of(braid.dogs, dog => (Text(dog.title), 9))
+  for each in braid.crossings {
+    for lane in [each.gap + 0, each.gap + 1] { slacks.get_or_insert(order[lane].title, 9) -= 1 }
+    order.swap(each.gap, each.gap + 1)
+  }
+
+  slacks
+}
+
+fn expect_tightest_highlighted(frame: Frame, braid: Braid) {
+  slacks = slacks_by_name(braid)
+  least = slacks.values().min() else panic("there are five")
+  [name, shown] = ui.highlighted_text(frame).words().list() else panic("one label is highlighted")
+  expect slacks.get(name) == least and shown == "{least}"
+  expect frame.text().contains("of {least}   Tightest leash: {name}")
+
+  // The heavy line starts beside that label, and no other does.
+  heavy = frame.text().lines().filter(line => line.contains("┗"))
+  expect heavy.size == 1 and heavy[0].starts_with(" {name} ")
+}
+
+test "the leash with the least slack is highlighted on every screen" (
+  seed: Int,
+  actions: List<Action>,
+) {
+  var player = Player.new(seed)
+  expect_tightest_highlighted(player.look(), player.game.walk.braid)
+  player.press(" ")
+  for action in actions {
+    match action {
+      :pass(gap, way) => player.press("{keys.pass_key(gap, way)}")
+      :space => player.press(" ")
+      :wait => if player.game.phase() is :walking {
+        for _ in 0..25 { player.game.walk.step() }
+      }
+    }
+
+    expect_tightest_highlighted(player.look(), player.game.walk.braid)
+  }
 }

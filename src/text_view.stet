@@ -1,0 +1,87 @@
+// Draws the words: the score at the top, the keys at the bottom, and the cards between walks.
+import ./braid { full_slack }
+import ./canvas { Canvas, Color, Ink }
+import ./game { Game }
+import ./leash_view { color_of, falling, handle_column, rising }
+
+const bar: Color = 232
+const card: Color = 237
+const plain = Ink { color: 252 }
+const strong = Ink { color: 231, bold: true }
+
+pub fn score_bar(game: Game, columns: Size) -> Canvas {
+  var canvas = Canvas.new(columns, 1, bar)
+  walk = game.walk
+  canvas.write(1, 0, "Blocks {walk.blocks()}", strong)
+  canvas.write(14, 0, "Best {game.best()}", plain)
+  canvas.write(25, 0, "Height {walk.height} of {walk.greatest_height()}", strong)
+
+  dog = walk.braid.dogs[walk.braid.tightest()]
+  meter = "■".repeat(walk.greatest_height()) + "·".repeat(full_slack - walk.greatest_height())
+  canvas.write(41, 0, "Tightest leash: {dog.title.pad_end(5)} {meter}", Ink {
+    color: color_of(dog),
+  })
+
+  canvas
+}
+
+pub fn key_bar(columns: Size) -> Canvas {
+  var canvas = Canvas.new(columns, 1, bar)
+  keys =
+    "↑↓ height   → tallest   ← lowest   ASDF over {falling}   ZXCV under {rising}   Space pause"
+  canvas.write(1, 0, keys, plain)
+  canvas
+}
+
+// Returns the card's heading and its other lines.
+fn card_lines(game: Game) -> List<Text> {
+  match game.phase() {
+    :walking => []
+    :title => [
+      "THE VERY TALL DOG WALKER",
+      "Stride over what stands in your way, and duck what hangs.",
+      "Each crossing uses up slack, and the tightest leash limits",
+      "your height. Run out of slack and it all ends in a knot.",
+      "",
+      "A S D F pass a leash over the next, which undoes a {falling}",
+      "Z X C V pass it under the next one, which undoes a {rising}",
+      "Start with the crossings nearest your hand.",
+      "",
+      "Space: walkies!    Q: quit",
+    ]
+    :paused => ["SIT. STAY.", "Space: walk on    Q: quit"]
+    :knotted => [
+      "WHAT A KNOT!",
+      "{game.walk.braid.dogs[game.walk.braid.tightest()].title}'s leash ran out of slack.",
+      "",
+      "You covered {game.walk.blocks().with_noun("block", "blocks")}.",
+      if game.walk.blocks() > game.earlier_best {
+        "That's your best yet!"
+      } else {
+        "Your best is {game.best()}."
+      },
+      "",
+      "Space: another walk    Q: quit",
+    ]
+  }
+}
+
+// A card goes on the street, clear of the walker, so that it never hides a leash.
+pub fn draw_card(edit street: Canvas, game: Game) {
+  lines = card_lines(game)
+  widest = lines.map(line => line.char_count()).max() else return
+  middle = (handle_column(0) + 1 + street.columns) / 2
+  top = (street.rows - lines.size) / 2
+  street.fill(middle - widest / 2 - 2, top - 1, widest + 4, lines.size + 2, card)
+  for index, line in lines {
+    ink = if index == 0 {
+      Ink { color: 221, bold: true }
+    } else if index == lines.size - 1 {
+      strong
+    } else {
+      plain
+    }
+
+    street.write(middle - line.char_count() / 2, top + index, line, ink)
+  }
+}
