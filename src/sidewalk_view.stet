@@ -10,8 +10,19 @@ import ./walk { Walk }
 const paving: Color = 235
 const joint: Color = 236
 const slab_length = 12
+const curb: Color = 245
+
+// Each block ends at a crosswalk.
+const stripe: Color = 238
+const crosswalk_length = 8
 
 const dog_width = 7
+
+// How far a dog has surged ahead of the pack, as it goes along.
+const surges = [0, 0, 1, 2, 3, 3, 2, 1]
+
+// How many columns a new crossing slides toward the hand in one step.
+const slide_speed = 13
 
 // The keys that undo crossings are shown for this many blocks.
 const blocks_with_hints = 3
@@ -30,24 +41,44 @@ fn dog_column(columns: Size) -> Int { 19 + columns / 2 }
 
 pub fn paint(walk: Walk, columns: Size) -> Canvas {
   var canvas = Canvas.new(columns, leash_view.rows, paving)
-  for column in leash_view.handle_column(0) + 1..columns {
-    if (walk.distance + column) % slab_length == 0 { canvas.fill(column, 0, 1, canvas.rows, joint) }
-  }
-
+  draw_paving(edit canvas, walk)
   draw_smells(edit canvas, walk)
   leash_view.draw_labels(edit canvas, walk.braid)
-  dogs = dog_column(columns)
-  crossings = leash_view.crossing_columns(walk.braid.crossings.size, dogs)
+  crossings = crossing_columns(walk, dog_column(columns))
   for handle in 0..lane_count { draw_dog(edit canvas, walk, handle, crossings) }
 
   if walk.blocks() < blocks_with_hints { leash_view.draw_hints(edit canvas, walk.braid, crossings) }
   canvas
 }
 
+fn draw_paving(edit canvas: Canvas, walk: Walk) {
+  for column in leash_view.handle_column(0) + 1..canvas.columns {
+    along = (walk.distance + column) % block_length
+    if along >= block_length - crosswalk_length {
+      for lane in 0..lane_count { canvas.fill(column, lane_row(lane), 1, 1, stripe) }
+    } else if along % slab_length == 0 {
+      canvas.fill(column, 0, 1, canvas.rows, joint)
+    }
+  }
+
+  canvas.write(0, 0, "▔".repeat(canvas.columns), Ink { color: curb })
+}
+
+// A new crossing starts at the dogs, and slides up the leashes to its place.
+fn crossing_columns(walk: Walk, dogs: Int) -> List<Int> {
+  var columns = leash_view.crossing_columns(walk.braid.crossings.size, dogs)
+  if walk.last_crossing_at is some(made) {
+    edit last = columns[columns.size - 1]
+    last = max(last, dogs - 3 - slide_speed * (walk.distance - made))
+  }
+
+  columns
+}
+
 fn draw_dog(edit canvas: Canvas, walk: Walk, handle: Handle, crossings: [Int]) {
   dog = walk.braid.dogs[handle]
   row = lane_row(walk.braid.dog_lane(handle))
-  column = dog_column(canvas.columns)
+  column = dog_column(canvas.columns) + surges[(walk.distance / 4 + 3 * Int(dog)) % surges.size]
   back = sprite(dog)[0]
   legs = sprite(dog)[1 + (walk.distance / 2 + Int(dog)) % 2]
 

@@ -1,11 +1,12 @@
 // Draws the street from the side: the skyline, the obstacles and the walker. Levels are rows
 // counted up from the ground, where the walker's shoes are on level 1.
 import random
+import ./braid { full_slack }
 import ./canvas { Canvas, Color, Ink }
 import ./crossing { lane_count }
-import ./leash_view { falling, handle_column, look_of, rising }
+import ./leash_view { color_of, falling, handle_column, look_of, rising }
 import ./obstacle_art { Picture }
-import ./street { Obstacle, lot_length }
+import ./street { Kind, Obstacle, lot_length }
 import ./walk { Walk }
 
 const sky: Color = 17
@@ -20,6 +21,7 @@ fn row_of(canvas: Canvas, level: Int) -> Int { canvas.rows - level }
 pub fn paint(walk: Walk, columns: Size, rows: Size) -> Canvas {
   var canvas = Canvas.new(columns, rows, sky)
   draw_skyline(edit canvas, walk)
+  draw_limit(edit canvas, walk)
 
   // One leg passes behind an obstacle and the other in front, so that the walker straddles it.
   draw_leg(edit canvas, walk, -1)
@@ -30,6 +32,8 @@ pub fn paint(walk: Walk, columns: Size, rows: Size) -> Canvas {
 
   draw_leg(edit canvas, walk, 1)
   draw_body(edit canvas, walk)
+  draw_ruler(edit canvas, walk)
+  draw_bump(edit canvas, walk)
   canvas
 }
 
@@ -57,12 +61,66 @@ fn draw_skyline(edit canvas: Canvas, walk: Walk) {
   }
 }
 
+// Whatever stands above this line, in the tightest leash's color, is too tall to stride over.
+fn draw_limit(edit canvas: Canvas, walk: Walk) {
+  ink = Ink { color: color_of(walk.braid.dogs[walk.braid.tightest()]) }
+  row = row_of(canvas, walk.greatest_height())
+  for column in 1..canvas.columns by 2 { canvas.put(column, row, '¯', ink) }
+}
+
+fn draw_ruler(edit canvas: Canvas, walk: Walk) {
+  for level in 1..=full_slack {
+    ink = if level == walk.height { Ink { color: 231, bold: true } } else { Ink { color: 244 } }
+    canvas.write(
+      0,
+      row_of(canvas, level),
+      if level <= walk.greatest_height() { "{level}" } else { "×" },
+      ink,
+    )
+  }
+}
+
+// What the player has to do to get by an obstacle.
+table Advice | mark: Str   | color: Color {
+  stay       | "ok"        | 120
+  rise       | "↑"         | 227
+  duck       | "↓"         | 227
+  untangle   | "untangle!" | 203
+}
+
+fn advice(walk: Walk, kind: Kind) -> Advice {
+  if walk.greatest_height() < kind.lowest { return :untangle }
+  if walk.height < kind.lowest { :rise } else if walk.height > kind.highest { :duck } else { :stay }
+}
+
+// The tag gives the heights that get by. It goes over the obstacle, or under it if it hangs.
+fn draw_tag(edit canvas: Canvas, walk: Walk, kind: Kind, middle: Int) {
+  heights = if kind.highest == full_slack {
+    "{kind.lowest}+"
+  } else {
+    "{kind.lowest}-{kind.highest}"
+  }
+
+  needed = advice(walk, kind)
+  text = " {heights} {needed.mark} "
+  level = if kind.highest == full_slack { kind.lowest + 1 } else { kind.highest + body_rows - 1 }
+  ink = Ink { color: 16, background: needed.color, bold: true }
+  canvas.write(middle - text.char_count() / 2, row_of(canvas, level), text, ink)
+}
+
+fn draw_bump(edit canvas: Canvas, walk: Walk) {
+  obstacle = walk.bumped else return
+  if walk.distance >= obstacle.end() + street.clear_length { return }
+  text = " BONK! The {obstacle.kind.title} startles the dogs. "
+  canvas.write(handle_column(0) + 3, 0, text, Ink { color: 231, background: 160, bold: true })
+}
+
 fn draw_obstacle(edit canvas: Canvas, walk: Walk, obstacle: Obstacle) {
   kind = obstacle.kind
   left = walker_column + obstacle.start - walk.distance
+  middle = left + kind.width / 2
   if obstacle_art.overhead(kind) is some((picture, support)) {
     headroom = kind.highest + body_rows
-    middle = left + kind.width / 2
     match support {
       :trunk => canvas.fill(middle - 1, row_of(canvas, headroom), 2, headroom, 94)
       :rope => for row in 0..row_of(canvas, headroom + picture.size) {
@@ -74,11 +132,17 @@ fn draw_obstacle(edit canvas: Canvas, walk: Walk, obstacle: Obstacle) {
   }
 
   draw_picture(edit canvas, obstacle_art.standing(kind), left, 1)
+  if walk.distance < obstacle.start and not walk.is_knotted() {
+    draw_tag(edit canvas, walk, kind, middle)
+  }
 }
 
 fn draw_picture(edit canvas: Canvas, picture: Picture, left: Int, bottom_level: Int) {
   top = row_of(canvas, bottom_level + picture.size - 1)
-  for index, (color, text) in picture { canvas.stamp(left, top + index, text, Ink { color }) }
+  for index, (color, text) in picture {
+    indent = text.size - text.trim_start().size
+    canvas.write(left + indent, top + index, text.trim(), Ink { color })
+  }
 }
 
 // `side` is -1 for the far leg and 1 for the near one. They take turns to swing out at the knee.

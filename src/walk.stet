@@ -31,6 +31,8 @@ pub type Walk {
   pub readonly wanted_height: Height = 1,
   // The obstacle that the walker last bumped into.
   pub readonly bumped: Obstacle? = none,
+  // The distance at which the braid's last crossing was made, if that was the dogs' latest move.
+  pub readonly last_crossing_at: Size? = none,
 }
   // The walker is never taller than the tightest leash allows, and no leash has less than no slack.
   claim 0 <= @height <= least_slack_of(@braid.crossings)
@@ -69,6 +71,10 @@ pub fn Walk.pass(edit self, gap: Gap, way: Way) {
   claim @distance == old @distance
 
   if @is_knotted() { return }
+  if @braid.undone_by_pass(gap, way) is some(index) and index == @braid.crossings.size - 1 {
+    @last_crossing_at = none
+  }
+
   @braid.pass(gap, way)
   @height = min(@height, @braid.least_slack())
 }
@@ -144,6 +150,7 @@ fn Walk.random_way(edit self) -> Way {
 fn Walk.cross_dogs(edit self, added: Crossing) {
   proved require not @is_knotted()
 
+  @last_crossing_at = if @braid.undone_by_dogs(added) is none { @distance } else { none }
   @braid.cross_dogs(added)
   @height = min(@height, @braid.least_slack())
 }

@@ -1,0 +1,33 @@
+import extra/tui { Frame }
+
+fn lines_of(walk: Walk) -> List<Text> {
+  var frame = Frame.new((80, leash_view.rows))
+  paint(walk, 80).show(edit frame, 0)
+  frame.text().lines().map(line => Text(line))
+}
+
+test "a new crossing slides from the dogs to the hand" {
+  var walk = Walk.new(1)
+  while walk.braid.crossings.is_empty() { walk.step() }
+  for column in [56, 43, 30] {
+    expect crossing_columns(walk, 59) == [column]
+    if column > 30 { walk.step() }
+  }
+
+  walk.pass(walk.braid.crossings[0].gap, walk.braid.crossings[0].way)
+  expect crossing_columns(walk, 59) == []
+}
+
+test "a dog's next smell is shown in its lane" (seed: Int) {
+  var walk = Walk.new(seed)
+  smell = walk.street.next_smell(0)
+  while walk.distance < smell.distance - 6 { walk.step() }
+  expect lines_of(walk)[lane_row(smell.lane)].contains("≈{smell.dog.favorite_smell}")
+}
+
+// Five leashes with eight crossings each make 20, and the knot is one more.
+test "the longest braid fits between the hand and the dogs" {
+  count = each(1..=21)
+  dogs = dog_column(each(80, 81, 200))
+  expect leash_view.crossing_columns(count, dogs)[count - 1] + 1 < dogs
+}
