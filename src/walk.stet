@@ -52,8 +52,11 @@ pub fn Walk.is_knotted(self) -> Bool {
 // The score.
 pub fn Walk.blocks(self) -> Size { @distance / block_length }
 
-// The time between steps. The dogs pull harder with each block.
-pub fn Walk.pace(self) -> Duration { Duration.from_ms(100 - 3 * min(@blocks(), 15)) }
+// The time between steps. The dogs pull harder with each block, until no hands can keep up.
+pub fn Walk.pace(self) -> Duration {
+  blocks = @blocks()
+  Duration.from_ms(if blocks <= 15 { 100 - 3 * blocks } else { max(70 - blocks, 30) })
+}
 
 pub fn Walk.reach_for(edit self, height: Height) { @wanted_height = height }
 
