@@ -9,9 +9,16 @@ import extra/tui
 
 // Plays the program's output on `screen`, which is a terminal emulator, until that shows `text`.
 fn wait_for(terminal: net.Conn, edit screen: tui.Pane, text: Str) {
-  while not screen.frame(0).text().contains(text) {
+  var has_shown = screen.frame(0).text().contains(text)
+  while not has_shown {
     output = tasks.limit_waits(10s, () => terminal.next()) catch _ { none }
-    _ = screen.push(output else panic("it didn't show {text}, but {screen.frame(0).text()}"))
+    bytes = output else panic("it didn't show {text}, but {screen.frame(0).text()}")
+
+    // The game doesn't wait, so on a busy machine the text may come and go within one read.
+    for piece in bytes.chunks(256) {
+      _ = screen.push(piece)
+      has_shown = has_shown or screen.frame(0).text().contains(text)
+    }
   }
 }
 
@@ -29,6 +36,14 @@ fn main() {
   terminal = Exec.stream(child, :input) else panic("it has no terminal")
   var screen = tui.Pane.new(80, 24, 0)
   wait_for(terminal, edit screen, "DOG WALKER")
+
+  // Set off, and shoot up to full height.
+  terminal.add(" \x1b[C".bytes)
+  wait_for(terminal, edit screen, "Height 9 of 9")
+
+  // Twist two leashes into a knot.
+  terminal.add("a".repeat(20).bytes)
+  wait_for(terminal, edit screen, "WHAT A KNOT!")
   terminal.add("q".bytes)
 
   // Read to the end, since it can't end while the terminal's buffer is full.
