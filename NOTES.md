@@ -15,3 +15,15 @@
 5. Any tangle short of a knot can be undone with my keys, and passing leashes never moves a dog.
 6. The walk ends when a leash runs out of slack, and only then. My score is the whole blocks covered by then.
 7. The street is fair: every obstacle can be passed at some height, and there's time to get there from the last one.
+
+## Other rules that a player would notice
+- The legs remember the height that was asked for. If the leashes hold them down, they spring back up as slack returns. Down always counts from where they would stop.
+- A crossing that lowers the limit pulls the walker down at once, even on top of an obstacle.
+- An obstacle is bumped at most once. A bump's crossings never cancel, and they stop at a knot.
+- A wrong pass adds a crossing, and can tie the knot.
+- Only the nearest smell is chased. Its dog changes one lane at a time, going over or under by chance.
+- A block is 120 steps. A step takes 100 ms at first, and 30 ms from block 40. Smells go from 4 a block to 15, and harder obstacles join in up to block 6. Every other block ends at a bus shelter.
+- For the first three blocks, a crossing that can be undone has its key beside it.
+- Legs and leashes can't be moved during a pause. Esc pauses too, Enter goes on too, and Caps Lock makes no difference.
+- A window under 80 by 24 pauses the walk.
+- Each new walk uses the next seed. The best score lasts for the sitting and is printed at the end, and nothing is saved.
