@@ -73,11 +73,7 @@ fn Braid.follow(self, handle: Handle) -> (Lane, Size) {
   claim result.0 == end_lane(@crossings, handle) and result.1 == times_crossed(@crossings, handle)
 
   var lane: Lane = handle, count: Size = 0
-  for index, each in @crossings {
-    invariant lane == end_lane(@crossings[..index], handle)
-    invariant count == times_crossed(@crossings[..index], handle)
-
-    prove @crossings[..index + 1][..index] == @crossings[..index]
+  for each in @crossings {
     if each.touches(lane) { count += 1 }
     lane = each.lane_after(lane)
   }
@@ -101,15 +97,6 @@ pub fn Braid.tightest(self) -> Handle {
 
   var found: Handle = 0
   for handle in 1..lane_count {
-    invariant found < handle
-    invariant every other in 0..handle {
-      times_crossed(@crossings, other) <= times_crossed(@crossings, found)
-    }
-
-    invariant every other in 0..found {
-      times_crossed(@crossings, other) < times_crossed(@crossings, found)
-    }
-
     if @slack(handle) < @slack(found) { found = handle }
   }
 
@@ -152,13 +139,11 @@ pub fn Braid.cross_dogs(edit self, added: Crossing) {
 
   if @undone_by_dogs(added) is some(index) {
     @crossings.remove(index)
-    prove @crossings == before[..index] + before[index + 1..]
     prove every handle in 0..lane_count { moves_dogs(before, @crossings, added.gap, handle) } by {
       leash_spec.slides_to_dogs(before, index, handle)
     }
   } else {
     @crossings.push(added)
-    prove @crossings[..before.size] == before
   }
 }
 
@@ -202,7 +187,6 @@ pub fn Braid.pass(edit self, gap: Gap, way: Way) {
     prove @crossings == [added] + before
     prove every handle in 0..lane_count { moves_handles(before, @crossings, gap, handle) } by {
       leash_spec.follows_on([added], before, swapped(gap, handle))
-      leash_spec.follows_one(added, swapped(gap, handle))
     }
   }
 

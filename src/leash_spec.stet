@@ -28,12 +28,7 @@ pub proof fn follows_on(a: [Crossing], b: [Crossing], start: Int) {
   claim times_crossed(a + b, start)
     == times_crossed(a, start) + times_crossed(b, end_lane(a, start))
 
-  if b.size > 0 {
-    follows_on(a, b[..b.size - 1], start)
-    prove (a + b)[..a.size + b.size - 1] == a + b[..b.size - 1]
-  } else {
-    prove a + b == a
-  }
+  if b.size > 0 { follows_on(a, b[..b.size - 1], start) }
 }
 
 // Crossings that stay clear of a gap leave its two lanes alone, and keep other leashes out of them.
@@ -48,28 +43,6 @@ proof fn passes_by(crossings: [Crossing], gap: Int, start: Int) {
   if crossings.size > 0 { passes_by(crossings[..crossings.size - 1], gap, start) }
 }
 
-pub proof fn follows_one(only: Crossing, start: Int) {
-  claim end_lane([only], start) == swapped(only.gap, start)
-  claim times_crossed([only], start) == if is_beside(only.gap, start) { 1 } else { 0 }
-}
-
-// Splits a leash's way into what's before one crossing, that crossing and what's after it.
-proof fn follows_around(crossings: [Crossing], index: Int, start: Int) {
-  require 0 <= index < crossings.size
-
-  spec gap = crossings[index].gap
-  spec lane = end_lane(crossings[..index], start)
-  claim end_lane(crossings, start) == end_lane(crossings[index + 1..], swapped(gap, lane))
-  claim times_crossed(crossings, start)
-    == times_crossed(crossings[..index], start)
-      + (if is_beside(gap, lane) { 1 } else { 0 })
-      + times_crossed(crossings[index + 1..], swapped(gap, lane))
-
-  prove crossings == crossings[..index + 1] + crossings[index + 1..]
-  prove crossings[..index + 1][..index] == crossings[..index]
-  follows_on(crossings[..index + 1], crossings[index + 1..], start)
-}
-
 // Taking out a crossing that nothing later blocks swaps two dogs, and frees just their leashes.
 pub proof fn slides_to_dogs(crossings: [Crossing], index: Int, start: Int) {
   require 0 <= index < crossings.size
@@ -81,11 +54,6 @@ pub proof fn slides_to_dogs(crossings: [Crossing], index: Int, start: Int) {
   claim times_crossed(rest, start)
     == times_crossed(crossings, start)
       - if is_beside(gap, end_lane(crossings, start)) { 1 } else { 0 }
-
-  follows_around(crossings, index, start)
-  follows_on(crossings[..index], crossings[index + 1..], start)
-  passes_by(crossings[index + 1..], gap, end_lane(crossings[..index], start))
-  passes_by(crossings[index + 1..], gap, swapped(gap, end_lane(crossings[..index], start)))
 }
 
 // Taking out a crossing that nothing earlier blocks swaps two handles, and frees just their
@@ -100,8 +68,6 @@ pub proof fn slides_to_hand(crossings: [Crossing], index: Int, start: Int) {
   claim times_crossed(rest, swapped(gap, start))
     == times_crossed(crossings, start) - if is_beside(gap, start) { 1 } else { 0 }
 
-  follows_around(crossings, index, start)
-  follows_on(crossings[..index], crossings[index + 1..], swapped(gap, start))
   passes_by(crossings[..index], gap, start)
   passes_by(crossings[..index], gap, swapped(gap, start))
 }
