@@ -22,11 +22,11 @@ Each leash starts with 9 slack, and loses one for each crossing that it's in. Th
 
 The stroke in the middle of a crossing is the leash that's on top. Find the same stroke at the left of that row, and press its key. Here S undoes the first crossing, and then Z undoes the second:
 
-     Pip   8 ││││╰──────╲ ╱───
-      A╲ Z╱  ││││        ╱
-     Otis  8 │││╰──╲ ╱━━╱ ╲━━━
-      S╲ X╱  │││    ╲
-     Mabel 7 ││┗━━━╱ ╲────────
+     Pip   8 ││┃│╰──────╲ ╱━━━━━
+      A╲ Z╱  ││┃│        ╱
+     Otis  8 ││┃╰──╲ ╱━━╱ ╲─────
+      S╲ X╱  ││┃    ╲S
+     Mabel 7 ││┗━━━╱ ╲──────────
 
 Z first would only add a crossing, since the first one shares a lane with the second and blocks it. Crossings of two separate pairs of leashes don't block each other.
 

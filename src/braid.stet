@@ -82,7 +82,11 @@ fn Braid.follow(self, handle: Handle) -> (Lane, Size) {
 }
 
 // The lane that the dog on this leash is in.
-pub fn Braid.dog_lane(self, handle: Handle) -> Lane { @follow(handle).0 }
+pub fn Braid.dog_lane(self, handle: Handle) -> Lane {
+  claim result == end_lane(@crossings, handle)
+
+  @follow(handle).0
+}
 
 pub fn Braid.slack(self, handle: Handle) -> Int {
   claim result == full_slack - times_crossed(@crossings, handle)

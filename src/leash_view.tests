@@ -49,3 +49,14 @@ test "crossings close up when there's little room" {
     ` Mabel 7 ││╰─────/ v \───`,
   ]
 }
+
+test "the example in README.md" {
+  crossings = [Crossing { gap: 1, way: :over }, Crossing { gap: 0, way: :under }]
+  expect lines_of(drawn(crossings, 28))[1..6] == [
+    ` Pip   8 ││┃│╰──────\ /━━━━━`,
+    `  A\ Z/  ││┃│        /`,
+    ` Otis  8 ││┃╰──\ /━━/ \─────`,
+    `  S\ X/  ││┃    \S`,
+    ` Mabel 7 ││┗━━━/ \──────────`,
+  ]
+}
