@@ -89,6 +89,7 @@ test "the leash with the least slack is highlighted on every screen" (
   seed: Int,
   actions: List<Action>,
 ) {
+  set_time_limit(120s)  // It draws a whole screen after each action.
   var player = Player.new(seed)
   expect_tightest_highlighted(player.look(), player.game.walk.braid)
   player.press(" ")
