@@ -47,6 +47,21 @@ spec fn cancels_from_hand(crossings: [Crossing], index: Int, added: Crossing) ->
     and is_clear(crossings, 0, index, added.gap)
 }
 
+// The crossings once the dogs have made this one.
+pub spec fn after_dogs(crossings: [Crossing], added: Crossing) -> [Crossing] {
+  index = range_list(0, crossings.size).find_where(i => cancels_from_dogs(crossings, i, added))
+    else return crossings + [added]
+  crossings[..index] + crossings[index + 1..]
+}
+
+// The crossings once the walker has passed the leash above `gap` that way.
+pub spec fn after_pass(crossings: [Crossing], gap: Gap, way: Way) -> [Crossing] {
+  added = Crossing { gap, way: if way is :over { :under } else { :over } }
+  index = range_list(0, crossings.size).find_where(i => cancels_from_hand(crossings, i, added))
+    else return [added] + crossings
+  crossings[..index] + crossings[index + 1..]
+}
+
 // Whether one leash fares as it should when the dogs beside `gap` change places.
 spec fn moves_dogs(before: [Crossing], after: [Crossing], gap: Int, handle: Int) -> Bool {
   lane = end_lane(before, handle)
@@ -65,6 +80,8 @@ spec fn moves_handles(before: [Crossing], after: [Crossing], gap: Int, handle: I
 pub fn Braid.new() -> Braid { Braid {} }
 
 pub fn Braid.handle_of(self, dog: Dog) -> Handle {
+  claim @dogs[result] == dog
+
   @dogs.find(dog) else panic("every dog is on a leash")
 }
 
@@ -86,6 +103,14 @@ pub fn Braid.dog_lane(self, handle: Handle) -> Lane {
   claim result == end_lane(@crossings, handle)
 
   @follow(handle).0
+}
+
+pub fn Braid.lane_of(self, dog: Dog) -> Lane {
+  claim every handle in 0..lane_count {
+    if @dogs[handle] == dog { result == end_lane(@crossings, handle) }
+  }
+
+  @dog_lane(@handle_of(dog))
 }
 
 pub fn Braid.slack(self, handle: Handle) -> Int {
@@ -136,6 +161,7 @@ pub fn Braid.cross_dogs(edit self, added: Crossing) {
 
   claim (any i in 0..before.size { cancels_from_dogs(before, i, added) })
     or @crossings == before + [added]
+  claim @crossings == after_dogs(before, added)
 
   // Just those two dogs move, and just their leashes lose one slack or get one back.
   claim @dogs == old @dogs
@@ -172,6 +198,7 @@ pub fn Braid.pass(edit self, gap: Gap, way: Way) {
 
   claim (any i in 0..before.size { cancels_from_hand(before, i, added) })
     or @crossings == [added] + before
+  claim @crossings == after_pass(before, gap, way)
 
   // The nearest crossing can always be undone, so no tangle is stuck.
   claim if before.first() == some(Crossing { gap, way }) { @crossings == before[1..] }

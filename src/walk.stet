@@ -1,7 +1,8 @@
 // One walk, from the first step to the knot.
 import random
-import ./braid { Braid, full_slack, least_slack_of }
+import ./braid { Braid, after_pass, full_slack, least_slack_of }
 import ./crossing { Crossing, Gap, Way, lane_count }
+import ./dog { Dog }
 import ./street { Obstacle, Smell, Street, block_length }
 
 // How many rows the legs grow or shrink in one step.
@@ -73,6 +74,17 @@ pub fn Walk.pass(edit self, gap: Gap, way: Way) {
   claim if (old self).is_knotted() { identical(self, old self) }
   claim @distance == old @distance
 
+  // Short of a knot, the pass is always made, and nothing else happens to the crossings.
+  spec before = old @braid.crossings
+  claim if not (old self).is_knotted() { @braid.crossings == after_pass(before, gap, way) }
+
+  // No dog moves.
+  claim every dog: Dog { @braid.lane_of(dog) == (old @braid).lane_of(dog) }
+
+  // Only a tighter leash changes the legs, and a pass never bumps anything.
+  claim @height == min(old @height, least_slack_of(@braid.crossings))
+  claim @wanted_height == old @wanted_height and @bumped == old @bumped
+
   if @is_knotted() { return }
   if @braid.undone_by_pass(gap, way) is some(index) and index == @braid.crossings.size - 1 {
     @last_crossing_at = none
@@ -118,7 +130,7 @@ fn Walk.chase_smell(edit self) {
   proved require not @is_knotted()
 
   smell = @chased_smell() else return
-  lane = @braid.dog_lane(@braid.handle_of(smell.dog))
+  lane = @braid.lane_of(smell.dog)
   if lane == smell.lane { return }
   @cross_dogs(Crossing { gap: if lane < smell.lane { lane } else { lane - 1 }, way: @random_way() })
 }
