@@ -4,6 +4,7 @@ import ./braid { Braid, after_pass, full_slack, least_slack_of }
 import ./crossing { Crossing, Gap, Way, lane_count }
 import ./dog { Dog }
 import ./street { Obstacle, Smell, Street, block_length }
+import ./walk_spec { is_startled }
 
 // How many rows the legs grow or shrink in one step.
 pub const leg_speed = 2
@@ -143,18 +144,34 @@ fn Walk.obstacle_in_way(self) -> Obstacle? {
 
 // The dogs scatter.
 fn Walk.bump(edit self, obstacle: Obstacle) {
+  // It adds three crossings, none of which cancels, and stops at a knot.
+  claim is_startled(old @braid.crossings, @braid.crossings)
+  claim @bumped == obstacle and @braid.dogs == old @braid.dogs
+
   // A bump never loosens the tightest leash.
   claim least_slack_of(@braid.crossings) <= least_slack_of(old @braid.crossings)
   claim @height == min(old @height, least_slack_of(@braid.crossings))
 
   @bumped = obstacle
-  for _ in 0..crossings_per_bump {
+  for made in 0..crossings_per_bump {
+    invariant @braid.dogs == old @braid.dogs
+    invariant (old @braid.crossings).is_prefix_of(@braid.crossings)
+    invariant @braid.crossings.size == old @braid.crossings.size + made
+    invariant every size in old @braid.crossings.size..@braid.crossings.size {
+      least_slack_of(@braid.crossings[..size]) > 0
+    }
+
     invariant least_slack_of(@braid.crossings) <= least_slack_of(old @braid.crossings)
     invariant @height == min(old @height, least_slack_of(@braid.crossings))
 
     if @is_knotted() { return }
     drawn = Crossing { gap: @rng.below(lane_count - 1), way: @random_way() }
-    @cross_dogs(if @braid.undone_by_dogs(drawn) is none { drawn } else { drawn.opposite() })
+    added = if @braid.undone_by_dogs(drawn) is none { drawn } else { drawn.opposite() }
+    spec before = @braid.crossings
+    @cross_dogs(added)
+
+    // If the drawn crossing would cancel, its opposite can't.
+    prove @braid.crossings == before + [added]
   }
 }
 
