@@ -64,6 +64,21 @@ pub fn Street.obstacle_on(self, lot: Size) -> Obstacle? {
 }
 
 pub fn Street.obstacle_at(self, distance: Size) -> Obstacle? {
+  claim never panics
+
+  // It finds an obstacle from its first column to its last, and nowhere else.
+  claim if result is some(found) {
+    @obstacle_on(distance / lot_length) == found
+      and found.start <= distance < found.start + found.kind.width
+  }
+
+  claim every lot: Size {
+    if @obstacle_on(lot) is some(found)
+        and found.start <= distance < found.start + found.kind.width {
+      result == found
+    }
+  }
+
   found = try @obstacle_on(distance / lot_length)
   if found.start <= distance < found.end() { found } else { none }
 }
@@ -73,6 +88,17 @@ fn smell_count(block: Size) -> Int { min(4 + block / 2, 15) }
 
 // Returns the block's smells, nearest first. The last is at its very end.
 pub fn Street.smells_in(self, block: Size) -> List<Smell> {
+  claim 4 <= result.size <= 15
+  claim if block == 0 { result.size == 4 }
+  claim result[result.size - 1].distance == (block + 1) * block_length
+  claim every smell in result {
+    block * block_length < smell.distance <= (block + 1) * block_length
+  }
+
+  claim every later in 0..result.size {
+    every earlier in 0..later { result[earlier].distance < result[later].distance }
+  }
+
   var rng = random.stream(@seed, 2 * block + 1)
   count = smell_count(block)
   List.filled_by(count, index => Smell {
@@ -84,6 +110,13 @@ pub fn Street.smells_in(self, block: Size) -> List<Smell> {
 
 // The nearest smell that the dogs haven't reached yet.
 pub fn Street.next_smell(self, distance: Size) -> Smell {
+  claim never panics
+  spec in_block = @smells_in(distance / block_length)
+  claim in_block.has(result) and result.distance > distance
+  claim every smell in in_block {
+    smell.distance <= distance or result.distance <= smell.distance
+  }
+
   smells = @smells_in(distance / block_length)
   smells.first_where(smell => smell.distance > distance) else panic("a block ends with a smell")
 }
