@@ -7,6 +7,16 @@ import ./keys { pass_key }
 import ./walk { Walk }
 
 pub fn handle_keys(edit game: Game) {
+  // Legs and leashes can't be moved before the start or during a pause.
+  claim if (old game).phase() is :title | :paused { identical(game.walk, old game.walk) }
+
+  // No key ends a walk short of a knot, or changes a score.
+  claim if not (old game.walk).is_knotted() {
+    game.walk.street == old game.walk.street and game.walk.distance == old game.walk.distance
+  }
+
+  claim game.best() == (old game).best()
+
   if game.phase() is :walking {
     steer(edit game.walk)
 

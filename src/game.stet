@@ -1,4 +1,5 @@
 // One sitting, which is a series of walks.
+import ./braid { least_slack_of }
 import ./walk { Walk }
 
 pub type Phase = title | walking | paused | knotted
@@ -14,18 +15,38 @@ pub type Game {
 pub fn Game.new(seed: Int) -> Game { Game { walk: Walk.new(seed) } }
 
 pub fn Game.phase(self) -> Phase {
+  claim (result is :knotted) == (least_slack_of(@walk.braid.crossings) == 0)
+
   if @walk.is_knotted() { return :knotted }
   if not @has_started { return :title }
   if @is_paused { :paused } else { :walking }
 }
 
-pub fn Game.best(self) -> Size { max(@earlier_best, @walk.blocks()) }
+pub fn Game.best(self) -> Size {
+  claim result >= @earlier_best and result >= @walk.blocks()
+  claim result == @earlier_best or result == @walk.blocks()
 
-pub fn Game.pause(edit self) { @is_paused = true }
+  max(@earlier_best, @walk.blocks())
+}
+
+pub fn Game.pause(edit self) {
+  claim not @phase() is :walking
+  claim identical(@walk, old @walk) and @earlier_best == old @earlier_best
+
+  @is_paused = true
+}
 
 // Starts or resumes the walk. After a knot it starts another, on the street with the next seed.
 pub fn Game.go(edit self) {
   claim @best() == (old self).best()
+  claim @phase() is :walking
+
+  // Only a knot ends a walk.
+  claim if (old @walk).is_knotted() {
+    identical(@walk, Walk.new(old @walk.street.seed +% 1))
+  } else {
+    identical(@walk, old @walk)
+  }
 
   if @walk.is_knotted() {
     @earlier_best = @best()

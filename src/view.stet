@@ -14,6 +14,13 @@ const min_rows = 24
 
 // This runs again after every key or timer, so the game changes only inside a handler.
 pub fn show(edit game: Game) {
+  // A walk goes on until its knot, and the best score is never lost.
+  claim if not (old game.walk).is_knotted() {
+    game.walk.street == old game.walk.street and game.walk.distance >= old game.walk.distance
+  }
+
+  claim game.best() >= (old game).best()
+
   controls.handle_keys(edit game)
   ui.with_size((columns, rows) => {
     has_room = columns >= min_columns and rows >= min_rows

@@ -4,7 +4,7 @@ import ./braid { Braid, after_pass, full_slack, least_slack_of }
 import ./crossing { Crossing, Gap, Way, lane_count }
 import ./dog { Dog }
 import ./street { Obstacle, Smell, Street, block_length }
-import ./walk_spec { is_startled }
+import ./walk_spec { after_swerve, is_bump, is_startled, swerve_gap }
 
 // How many rows the legs grow or shrink in one step.
 pub const leg_speed = 2
@@ -40,10 +40,32 @@ pub type Walk {
   claim 0 <= @height <= least_slack_of(@braid.crossings)
   // Only a knot takes the walker's legs away.
   claim (@height == 0) == (least_slack_of(@braid.crossings) == 0)
+  // What was bumped is on this street, and has been reached.
+  claim if @bumped is some(obstacle) {
+    0 <= obstacle.start <= @distance
+      and @street.obstacle_on(obstacle.start / street.lot_length) == obstacle
+  }
+  // Nothing changes the street, goes back along it or skips a step. A knot is final.
+  claim every method {
+    @street == old @street
+      and old @distance <= @distance <= old @distance + 1
+      and if least_slack_of(old @braid.crossings) == 0 {
+        @distance == old @distance and @braid.crossings == old @braid.crossings
+      }
+  }
 
-pub fn Walk.new(seed: Int) -> Walk { Walk { street: Street { seed }, rng: random.new(seed) } }
+pub fn Walk.new(seed: Int) -> Walk {
+  claim result.street.seed == seed and result.distance == 0 and result.bumped is none
+  claim result.braid.crossings == [] and result.height == 1 and result.wanted_height == 1
 
-pub fn Walk.greatest_height(self) -> Int { @braid.least_slack() }
+  Walk { street: Street { seed }, rng: random.new(seed) }
+}
+
+pub fn Walk.greatest_height(self) -> Int {
+  claim result == least_slack_of(@braid.crossings)
+
+  @braid.least_slack()
+}
 
 pub fn Walk.is_knotted(self) -> Bool {
   claim result == (least_slack_of(@braid.crossings) == 0)
@@ -52,7 +74,12 @@ pub fn Walk.is_knotted(self) -> Bool {
 }
 
 // The score.
-pub fn Walk.blocks(self) -> Size { @distance / block_length }
+pub fn Walk.blocks(self) -> Size {
+  // It counts whole blocks of 120 steps.
+  claim 120 * result <= @distance < 120 * (result + 1)
+
+  @distance / block_length
+}
 
 // The time between steps. The dogs pull harder with each block, until no hands can keep up.
 pub fn Walk.pace(self) -> Duration {
@@ -107,6 +134,31 @@ pub fn Walk.step(edit self) {
   spec goal = min(old @wanted_height, least_slack_of(old @braid.crossings))
   spec moved = max(min(goal, old @height + leg_speed), old @height - leg_speed)
   claim @height == min(moved, least_slack_of(@braid.crossings))
+  claim @wanted_height == old @wanted_height
+
+  // A dog may swerve, going over or under. Then the walker bumps an obstacle that doesn't let legs
+  // of that height by, unless it's been bumped already. Nothing else happens to the crossings.
+  claim (old self).is_knotted() or any way: Way {
+    gap = swerve_gap(@street.next_smell(@distance), old @braid, @distance)
+    swerved = after_swerve(old @braid.crossings, gap, way)
+    here = @street.obstacle_at(@distance)
+    if is_bump(here, min(moved, least_slack_of(swerved)), old @bumped) {
+      @bumped == here and is_startled(swerved, @braid.crossings)
+    } else {
+      @bumped == old @bumped and @braid.crossings == swerved
+    }
+  }
+
+  claim @braid.dogs == old @braid.dogs
+
+  // A step never undoes more than one crossing, and only a bump makes more than one.
+  spec count = old @braid.crossings.size
+  claim count - 1 <= @braid.crossings.size <= count + if @bumped == old @bumped { 1 } else { 4 }
+
+  // Each bump is further along than the last, so no obstacle is bumped twice.
+  claim if old @bumped is some(earlier) {
+    @bumped is some(latest) and (latest == earlier or latest.start > earlier.start)
+  }
 
   if @is_knotted() { return }
   @distance += 1
@@ -144,6 +196,8 @@ fn Walk.obstacle_in_way(self) -> Obstacle? {
 
 // The dogs scatter.
 fn Walk.bump(edit self, obstacle: Obstacle) {
+  proved require @street.obstacle_at(@distance) == obstacle
+
   // It adds three crossings, none of which cancels, and stops at a knot.
   claim is_startled(old @braid.crossings, @braid.crossings)
   claim @bumped == obstacle and @braid.dogs == old @braid.dogs
