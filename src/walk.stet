@@ -1,6 +1,6 @@
 // One walk, from the first step to the knot.
 import random
-import ./braid { Braid, after_pass, full_slack, least_slack_of }
+import ./braid { Braid, after_dogs, after_pass, full_slack, least_slack_of }
 import ./crossing { Crossing, Gap, Way, lane_count }
 import ./dog { Dog }
 import ./street { Obstacle, Smell, Street, block_length }
@@ -155,6 +155,12 @@ pub fn Walk.step(edit self) {
   spec count = old @braid.crossings.size
   claim count - 1 <= @braid.crossings.size <= count + if @bumped == old @bumped { 1 } else { 4 }
 
+  // Legs at a height that gets by, with one slack to spare for a swerve, never bump.
+  claim if moved < least_slack_of(old @braid.crossings)
+      and not is_bump(@street.obstacle_at(@distance), moved, old @bumped) {
+    @bumped == old @bumped and @height == moved
+  }
+
   // Each bump is further along than the last, so no obstacle is bumped twice.
   claim if old @bumped is some(earlier) {
     @bumped is some(latest) and (latest == earlier or latest.start > earlier.start)
@@ -180,7 +186,15 @@ pub fn Walk.chased_smell(self) -> Smell? {
 
 // The dog moves one lane toward its smell, by hopping over its neighbor or diving under.
 fn Walk.chase_smell(edit self) {
-  proved require not @is_knotted()
+  proved require not @is_knotted() and @distance % 3 == 0
+
+  spec gap = swerve_gap((old @street).next_smell(old @distance), old @braid, old @distance)
+  claim any way: Way {
+    @braid.crossings == after_swerve(old @braid.crossings, gap, way)
+  }
+
+  claim least_slack_of(@braid.crossings) >= least_slack_of(old @braid.crossings) - 1
+  claim @height == min(old @height, least_slack_of(@braid.crossings))
 
   smell = @chased_smell() else return
   lane = @braid.lane_of(smell.dog)
@@ -190,6 +204,9 @@ fn Walk.chase_smell(edit self) {
 
 // An obstacle counts only once, however long the walker scrapes along it.
 fn Walk.obstacle_in_way(self) -> Obstacle? {
+  spec here = @street.obstacle_at(@distance)
+  claim result == if is_bump(here, @height, @bumped) { here } else { none }
+
   obstacle = try @street.obstacle_at(@distance)
   if obstacle.kind.lets_by(@height) or @bumped == obstacle { none } else { obstacle }
 }
@@ -235,6 +252,10 @@ fn Walk.random_way(edit self) -> Way {
 
 fn Walk.cross_dogs(edit self, added: Crossing) {
   proved require not @is_knotted()
+
+  claim @braid.crossings == after_dogs(old @braid.crossings, added)
+  claim least_slack_of(@braid.crossings) >= least_slack_of(old @braid.crossings) - 1
+  claim @height == min(old @height, least_slack_of(@braid.crossings))
 
   @last_crossing_at = if @braid.undone_by_dogs(added) is none { @distance } else { none }
   @braid.cross_dogs(added)

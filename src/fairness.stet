@@ -1,0 +1,96 @@
+// Proves that the game can be played, by playing it. The game itself runs none of this.
+import ./braid { least_slack_of }
+import ./dog { Dog }
+import ./street { Obstacle, lot_length }
+import ./walk { Height, Walk }
+
+// Any tangle short of a knot comes undone with one key for each crossing, and no dog moves.
+pub fn untangled(tangled: Walk) -> Walk {
+  require not tangled.is_knotted()
+
+  claim result.braid.crossings == [] and not result.is_knotted()
+  claim every dog: Dog { result.braid.lane_of(dog) == tangled.braid.lane_of(dog) }
+
+  var walk = copy tangled
+  for undone in 0..tangled.braid.crossings.size {
+    invariant walk.braid.crossings.size == tangled.braid.crossings.size - undone
+    invariant not walk.is_knotted()
+    invariant every dog: Dog { walk.braid.lane_of(dog) == tangled.braid.lane_of(dog) }
+
+    walk.pass(walk.braid.crossings[0].gap, walk.braid.crossings[0].way)
+  }
+
+  walk
+}
+
+// Four steps after the key for the tallest, the walker is as tall as the leashes have allowed
+// throughout those steps.
+pub fn gets_as_tall_as_allowed(take walk: Walk) -> Bool {
+  claim result
+
+  var allowed = walk.greatest_height()
+  walk.reach_for(9)
+  for taken in 0..4 {
+    invariant walk.wanted_height == 9 and allowed <= walk.greatest_height()
+    invariant walk.height >= min(allowed, 1 + 2 * taken)
+
+    walk.step()
+    allowed = min(allowed, walk.greatest_height())
+  }
+
+  walk.height >= allowed
+}
+
+// A walker of any height and with any tangle, who waits until the last obstacle's lot is behind
+// them, has time to get to any height that lets them by the next. That needs one slack to spare,
+// for a dog's swerve.
+pub fn gets_by(take walk: Walk, height: Height) -> Bool {
+  require walk.distance % lot_length == 0 and not walk.is_knotted()
+
+  claim result
+
+  next = walk.street.obstacle_on(walk.distance / lot_length) else return true
+  if not next.kind.lets_by(height) { return true }
+  bumped = walk.bumped
+  spec start = walk.distance
+  spec street = walk.street
+  walk.reach_for(height)
+  while walk.distance < next.end() - 1 and walk.greatest_height() > height {
+    invariant walk.street == street and walk.distance >= start
+    invariant walk.wanted_height == height and walk.bumped == bumped
+    invariant (walk.height - height).abs() <= max(8 - 2 * (walk.distance - start), 0)
+
+    walk.step()
+    prove walk.distance / lot_length == start / lot_length
+  }
+
+  walk.bumped == bumped
+}
+
+// On any street and for any distance, one arrow and one pass at each step are enough to bump
+// nothing and tie no knot. This player only starts for an obstacle's height once the last one is
+// behind them.
+pub fn perfect_walk(seed: Int, steps: Size) -> Walk {
+  claim result.street.seed == seed and result.distance == steps
+  claim result.bumped is none and not result.is_knotted()
+
+  var walk = Walk.new(seed)
+  for taken in 0..steps {
+    invariant walk.street.seed == seed and walk.distance == taken
+    invariant walk.bumped is none and walk.braid.crossings == []
+    invariant walk.height == walk.wanted_height <= 7
+    invariant if walk.street.obstacle_on(taken / lot_length) is some(next) {
+      (walk.height - next.kind.lowest).abs() <= max(next.start - taken - 1, 0)
+    }
+
+    if walk.street.obstacle_on(walk.distance / lot_length) is some(next) {
+      if walk.height < next.kind.lowest { walk.reach_higher() }
+      if walk.height > next.kind.lowest { walk.reach_lower() }
+    }
+
+    walk.step()
+    if walk.braid.crossings.first() is some(nearest) { walk.pass(nearest.gap, nearest.way) }
+  }
+
+  walk
+}

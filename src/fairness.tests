@@ -1,0 +1,18 @@
+// The proofs cover the calls that return. These show that real ones do.
+
+test "a perfect player gets up to full speed on any street" (seed: Int) {
+  expect perfect_walk(seed, 41 * 120).blocks() == 41
+}
+
+test "a walk that's been neglected can be untangled" (seed: Int) {
+  var walk = Walk.new(seed)
+  for _ in 0..lot_length { walk.step() }
+  expect untangled(walk).greatest_height() == 9 and gets_as_tall_as_allowed(walk)
+}
+
+test "there's time to get from any height to any other" (seed: Int, from: Height, to: Height) {
+  var walk = perfect_walk(seed, 30)
+  walk.reach_for(from)
+  for _ in 30..lot_length { walk.step() }
+  expect gets_by(walk, to)
+}
