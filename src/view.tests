@@ -1,7 +1,10 @@
+import extra/tui
 import ./braid { Braid }
 import ./crossing { Gap, Way }
 import ./keys
+import ./onlooker { Screen }
 import ./player { Player, right }
+import ./walk { Walk }
 
 fn row_with(frame: Frame, text: Str) -> Size? {
   frame.text().lines().find_where(line => line.contains(text))
@@ -85,13 +88,48 @@ fn expect_tightest_highlighted(frame: Frame, braid: Braid) {
   expect heavy.size == 1 and heavy[0].starts_with(" {name} ")
 }
 
+// The gray behind the tightest leash, which is lighter than anything on the sidewalk.
+const highlight: tui.Color = :numbered(240)
+
+// Checks the screen's crossings against the braid's, and follows each leash from the hand to its
+// dog.
+fn expect_true_picture(frame: Frame, walk: Walk) {
+  expect_tightest_highlighted(frame, walk.braid)
+  screen = Screen.new(frame)
+  expect screen.crossings().map(seen => seen.crossing) == walk.braid.crossings
+
+  leashes = List.filled_by(5, lane => screen.leash(lane))
+  most = leashes.map(leash => leash.times_crossed).max() else panic("there are five")
+  tightest = leashes.find_where(leash => leash.times_crossed == most) else panic("one has the most")
+  expect Set.of(leashes.map(leash => "{leash.dog_style.color}")).size == 5
+  for lane, leash in leashes {
+    is_tightest = lane == tightest
+    expect leash.label == "{leash.dog} {9 - leash.times_crossed}"
+    expect leash.is_label_lit == is_tightest
+    expect leash.drop == walk.height and leash.drop <= 9 - most
+    for cell in leash.cells {
+      expect cell.style.color == leash.dog_style.color
+      expect cell.style.bold == is_tightest and (cell.style.background == highlight) == is_tightest
+      expect not if is_tightest {
+        cell.glyph is '─' | '│' | '╰'
+      } else {
+        cell.glyph is '━' | '┃' | '┗'
+      }
+    }
+  }
+
+  // Nothing else has the highlight.
+  lit = screen.rows.sum(row => row.count(cell => cell.style.background == highlight))
+  expect lit == leashes[tightest].cells.size
+}
+
 test "the leash with the least slack is highlighted on every screen" (
   seed: Int,
   actions: List<Action>,
 ) {
   set_time_limit(120s)  // It draws a whole screen after each action.
   var player = Player.new(seed)
-  expect_tightest_highlighted(player.look(), player.game.walk.braid)
+  expect_true_picture(player.look(), player.game.walk)
   player.press(" ")
   for action in actions {
     match action {
@@ -102,6 +140,6 @@ test "the leash with the least slack is highlighted on every screen" (
       }
     }
 
-    expect_tightest_highlighted(player.look(), player.game.walk.braid)
+    expect_true_picture(player.look(), player.game.walk)
   }
 }
