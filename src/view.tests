@@ -1,6 +1,7 @@
 import extra/tui
 import ./braid { Braid }
 import ./crossing { Gap, Way }
+import ./fairness { perfect_walk }
 import ./keys
 import ./onlooker { Screen }
 import ./player { Player, right }
@@ -142,4 +143,63 @@ test "the leash with the least slack is highlighted on every screen" (
 
     expect_true_picture(player.look(), player.game.walk)
   }
+}
+
+// Passes at these gaps put every leash in eight crossings, which is the most short of a knot.
+const longest_tangle: List<Gap> = [1, 1, 0, 2, 0, 0, 2, 2, 1, 3, 2, 1, 0, 0, 1, 3, 1, 0, 3, 2]
+
+// Adds a crossing at this gap. Overs and unders take turns, unless that would cancel one.
+fn tighten(edit walk: Walk, gap: Gap) {
+  way = Way.all[walk.braid.crossings.size % 2]
+  other = Way.all[1 - Int(way)]
+  walk.pass(gap, if walk.braid.undone_by_pass(gap, way) is none { way } else { other })
+}
+
+test "a braid of any length is drawn as it is, up to the knot" {
+  var player = Player.new(1, each((80, 24), (81, 25), (130, 30)))
+  player.press(" ")
+  for index, gap in longest_tangle + [0] {
+    tighten(edit player.game.walk, gap)
+    expect player.game.walk.braid.crossings.size == index + 1
+    expect_true_picture(player.look(), player.game.walk)
+  }
+
+  expect player.game.phase() is :knotted
+}
+
+// On this street, Otis swerves at steps 18, 21 and 24.
+const busy_start = 1
+
+test "a braid is drawn as it is while a new crossing slides along it" {
+  var player = Player.new(busy_start, each((80, 24), (130, 30)))
+  player.game.walk = perfect_walk(busy_start, 17)
+  for gap in longest_tangle[..each(0, 4, 9, 14)] { tighten(edit player.game.walk, gap) }
+  player.press(" {right}")
+
+  var last_columns = List<Int>()
+  for step in 18..=24 {
+    player.game.walk.step()
+
+    // A pass moves the others along while the new one is on its way.
+    if step == 22 { tighten(edit player.game.walk, 3) }
+    frame = player.look()
+    expect_true_picture(frame, player.game.walk)
+    last_columns.push(Screen.new(frame).crossings().last()?.column else panic("there's none"))
+  }
+
+  expect last_columns[1] < last_columns[0]
+}
+
+test "a crossing that the dogs add to the longest braids is drawn too" {
+  var player = Player.new(busy_start)
+  player.game.walk = perfect_walk(busy_start, 17)
+  count = each(17..=20)
+  for gap in longest_tangle[..count] { tighten(edit player.game.walk, gap) }
+  player.press(" ")
+  for _ in 0..2 {
+    player.wait(1)
+    expect_true_picture(player.look(), player.game.walk)
+  }
+
+  expect player.game.walk.braid.crossings.size == count + 1
 }

@@ -45,6 +45,8 @@ pub type Walk {
     0 <= obstacle.start <= @distance
       and @street.obstacle_on(obstacle.start / street.lot_length) == obstacle
   }
+  // The screen slides the last crossing in from the dogs, so there has to be one.
+  claim if @last_crossing_at is some(made) { made <= @distance and @braid.crossings.size > 0 }
   // Nothing changes the street, goes back along it or skips a step. A knot is final.
   claim every method {
     @street == old @street
