@@ -51,3 +51,28 @@ test "Space after a knot starts a new walk on another street" {
   expect player.game.phase() is :walking and player.game.walk.street.seed == 2
   expect player.game.walk.greatest_height() == 9
 }
+
+test "Enter starts a walk, goes on after a pause or a knot, and doesn't pause" {
+  var player = Player.new(1)
+  player.press("\r\r")
+  player.wait(2)
+  player.press(" ")
+  expect player.game.phase() is :paused
+  player.press("\r")
+  player.wait(1)
+  expect player.game.walk.distance == 3
+  player.press("aaaaaaaaa")
+  expect player.game.phase() is :knotted
+  player.press("\r")
+  expect player.game.phase() is :walking and player.game.walk.street.seed == 2
+}
+
+test "Caps Lock makes no difference to any letter" {
+  letter = "{each("asdfzxcvq".char_list())}"
+  var small = Player.new(1), capital = Player.new(1)
+  small.press(" " + letter.repeat(2))
+  capital.press(" " + letter.upper_ascii().repeat(2))
+  expect capital.game.walk.braid.crossings == small.game.walk.braid.crossings
+  expect capital.session.has_quit() == small.session.has_quit()
+  expect capital.session.has_quit() or capital.game.walk.braid.crossings.size == 2
+}

@@ -22,10 +22,12 @@ pub fn Player.press(edit self, keys: Str) {
 }
 
 pub fn Player.wait(edit self, steps: Int) {
-  for _ in 0..steps {
-    @session.advance(@game.walk.pace())
-    _ = @look()
-  }
+  for _ in 0..steps { @let_pass(@game.walk.pace()) }
+}
+
+pub fn Player.let_pass(edit self, time: Duration) {
+  @session.advance(time)
+  _ = @look()
 }
 
 pub const up = "\x1b[A"

@@ -1,6 +1,6 @@
 import extra/tui
 import ./braid { Braid }
-import ./crossing { Gap, Way }
+import ./crossing { Crossing, Gap, Way }
 import ./fairness { perfect_walk }
 import ./keys
 import ./onlooker { Screen }
@@ -39,6 +39,20 @@ test "a window that's too small pauses the walk" {
   expect player.sees("needs 80 columns and 24 rows")
   player.session.resize((200, 60))
   expect player.sees("Mabel")
+}
+
+test "a step takes 100 ms at first, and 30 ms from block 40" {
+  (block, step_time) =
+    each((0, 100ms), (1, 97ms), (15, 55ms), (16, 54ms), (39, 31ms), (40, 30ms), (60, 30ms))
+  var player = Player.new(1)
+  player.game.walk = perfect_walk(1, 120 * block)
+  player.press(" ")
+  for steps in 0..3 {
+    player.let_pass(step_time - 1ms)
+    expect player.game.walk.distance == 120 * block + steps
+    player.let_pass(1ms)
+    expect player.game.walk.distance == 120 * block + steps + 1
+  }
 }
 
 test "a card explains the game, and another shows a pause" {
@@ -89,6 +103,17 @@ fn expect_tightest_highlighted(frame: Frame, braid: Braid) {
   expect heavy.size == 1 and heavy[0].starts_with(" {name} ")
 }
 
+// For three blocks, a crossing has its key beside it if no crossing before it shares a lane.
+fn expect_hints(screen: Screen, walk: Walk) {
+  crossings = screen.crossings()
+  for index, seen in crossings {
+    Crossing { gap, way } = seen.crossing
+    is_free = crossings[..index].all(earlier => (earlier.crossing.gap - gap).abs() >= 2)
+    key = (if way is :over { "ASDF" } else { "ZXCV" }).char_list()[gap]
+    expect seen.hint == if is_free and walk.distance < 3 * 120 { key } else { ' ' }
+  }
+}
+
 // The gray behind the tightest leash, which is lighter than anything on the sidewalk.
 const highlight: tui.Color = :numbered(240)
 
@@ -98,6 +123,8 @@ fn expect_true_picture(frame: Frame, walk: Walk) {
   expect_tightest_highlighted(frame, walk.braid)
   screen = Screen.new(frame)
   expect screen.crossings().map(seen => seen.crossing) == walk.braid.crossings
+
+  expect_hints(screen, walk)
 
   leashes = List.filled_by(5, lane => screen.leash(lane))
   most = leashes.map(leash => leash.times_crossed).max() else panic("there are five")
@@ -202,4 +229,28 @@ test "a crossing that the dogs add to the longest braids is drawn too" {
   }
 
   expect player.game.walk.braid.crossings.size == count + 1
+}
+
+test "the hints end after three blocks" {
+  var player = Player.new(1)
+  player.game.walk = perfect_walk(1, 359)
+  player.press(" av")
+  expect Screen.new(player.look()).crossings().map(seen => seen.hint) == ['F', 'Z']
+  player.wait(1)
+  expect player.sees("Blocks 3")
+  expect Screen.new(player.look()).crossings().map(seen => seen.hint) == [' ', ' ']
+}
+
+test "following the hints undoes the longest braid, a crossing at a time" {
+  var player = Player.new(1)
+  for gap in longest_tangle { tighten(edit player.game.walk, gap) }
+  player.press(" ")
+  for _ in longest_tangle {
+    seen = Screen.new(player.look()).crossings()
+    furthest = seen.find_last_where(each => each.hint != ' ') else panic("there's no hint")
+    var rest = seen.map(each => each.crossing)
+    rest.remove(furthest)
+    player.press("{seen[furthest].hint}")
+    expect player.game.walk.braid.crossings == rest
+  }
 }

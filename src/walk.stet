@@ -85,8 +85,18 @@ pub fn Walk.blocks(self) -> Size {
 
 // The time between steps. The dogs pull harder with each block, until no hands can keep up.
 pub fn Walk.pace(self) -> Duration {
+  claim 30ms <= result <= 100ms
+  claim (result == 100ms) == (@blocks() == 0) and (result == 30ms) == (@blocks() >= 40)
+
   blocks = @blocks()
   Duration.from_ms(if blocks <= 15 { 100 - 3 * blocks } else { max(70 - blocks, 30) })
+}
+
+// A walk never slows down.
+pub proof fn never_slows(earlier: Walk, later: Walk) {
+  require earlier.distance <= later.distance
+
+  claim later.pace() <= earlier.pace()
 }
 
 pub fn Walk.reach_for(edit self, height: Height) { @wanted_height = height }
