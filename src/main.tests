@@ -26,6 +26,25 @@ test "the best walk is printed at the end" {
   expect main() == 0 and Stdout.out.ends_with("Best walk: 1 block\n")
 }
 
+test "it's the best walk that's printed, and not the last" {
+  run_as_written()
+  Env.arguments = ["--seed", "1"]
+  Stdin.after(1s, " ")
+  Stdin.after(14s, "a".repeat(20))
+  Stdin.after(15s, " qq")
+  expect main() == 0 and Stdout.out.ends_with("Best walk: 1 block\n")
+}
+
+test "the seed chooses the street" {
+  run_as_written()
+  (seed, starts_with_shelter) = each(("1", false), ("3", true))
+  Env.arguments = ["--seed", seed]
+  Stdin.after(1s, " ")
+  Stdin.after(1050ms, "\x03")
+  _ = main()
+  expect Stdout.out.contains("BUS") == starts_with_shelter
+}
+
 test "a seed has to be a number" {
   Env.arguments = ["--seed", "bacon"]
   expect main() == 2

@@ -49,6 +49,9 @@ pub fn Street.obstacle_on(self, lot: Size) -> Obstacle? {
       and found.start + found.kind.width <= (lot + 1) * lot_length
   }
 
+  // Every other block ends at a bus shelter.
+  claim if lot % 6 == 2 { result?.kind == :bus_shelter }
+
   if lot == 0 { return none }
   var rng = random.stream(@seed, 2 * lot)
   kinds = Kind.all.filter(kind => kind.first_block <= lot / lots_per_block)

@@ -32,3 +32,15 @@ test "later blocks have more smells, for every dog" {
   expect Set.of([20, 21].flat_map(block => street.smells_in(block).map(smell => smell.dog))).size
     == 5
 }
+
+test "harder obstacles join in up to block 6" {
+  var first_blocks = Map<Kind, Int>()
+  for lot in 1..30 {
+    for seed in 0..100 {
+      found = Street { seed }.obstacle_on(lot) else panic("the lot is empty")
+      _ = first_blocks.get_or_insert(found.kind, lot / 3)
+    }
+  }
+
+  expect Kind.all.map(kind => first_blocks[kind]) == [0, 0, 0, 0, 1, 1, 2, 3, 4, 6]
+}

@@ -21,6 +21,11 @@ pub fn show(edit game: Game) {
 
   claim game.best() >= (old game).best()
 
+  // Nothing moves until the walk starts or goes on.
+  claim if (old game).phase() is :title | :paused and game.phase() is :title | :paused {
+    identical(game.walk, old game.walk)
+  }
+
   controls.handle_keys(edit game)
   ui.with_size((columns, rows) => {
     has_room = columns >= min_columns and rows >= min_rows

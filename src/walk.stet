@@ -99,13 +99,24 @@ pub proof fn never_slows(earlier: Walk, later: Walk) {
   claim later.pace() <= earlier.pace()
 }
 
-pub fn Walk.reach_for(edit self, height: Height) { @wanted_height = height }
+pub fn Walk.reach_for(edit self, height: Height) {
+  claim identical(self, Walk { ..old self, wanted_height: height })
 
-pub fn Walk.reach_higher(edit self) { @wanted_height = min(@wanted_height + 1, full_slack) }
+  @wanted_height = height
+}
+
+pub fn Walk.reach_higher(edit self) {
+  claim identical(self, Walk { ..old self, wanted_height: min(old @wanted_height + 1, 9) })
+
+  @wanted_height = min(@wanted_height + 1, full_slack)
+}
 
 // This counts from where the legs would stop, so it has an effect even if the leashes hold them
 // down.
 pub fn Walk.reach_lower(edit self) {
+  spec stop = min(old @wanted_height, least_slack_of(old @braid.crossings))
+  claim identical(self, Walk { ..old self, wanted_height: if stop > 1 { stop - 1 } else { 1 } })
+
   @wanted_height = max(min(@wanted_height, @greatest_height()) - 1, 1)
 }
 

@@ -105,6 +105,31 @@ test "a bump adds three crossings, once for each obstacle" {
   }
 }
 
+test "a crossing pulls the walker down onto the obstacle below" {
+  var (walk, shelter) = walk_onto_shelter(3, 6)
+  while not walk.braid.crossings.is_empty() { walk.undo_nearest() }
+  walk.twist(0, 4)
+  expect walk.height == 5 and walk.bumped != shelter
+  walk.step()
+  expect walk.bumped == shelter
+}
+
+test "swerving dogs go both over and under, and so do startled ones, at every gap" {
+  var swerves = Set<Crossing>(), scatters = Set<Crossing>()
+  for seed in 0..40 {
+    var walk = Walk.new(seed)
+    while walk.bumped is none {
+      if walk.braid.crossings.first() is some(swerve) { swerves.add(swerve) }
+      walk.undo_nearest()
+      walk.step()
+    }
+
+    scatters.extend(walk.braid.crossings.last_items(3))
+  }
+
+  expect swerves.size == 8 and scatters.size == 8
+}
+
 test "a walker at full height bumps into whatever hangs overhead" {
   var walk = Walk.new(1)
   walk.reach_for(9)
