@@ -33,7 +33,10 @@ fn Screen.lane_row(self, lane: Int) -> Int { @curb_row() + 1 + 2 * lane }
 
 fn Screen.glyph(self, column: Int, row: Int) -> Char { @rows[row][column].glyph }
 
-fn Screen.line(self, row: Int) -> Text { @rows[row].map(cell => "{cell.glyph}").join("") }
+pub fn Screen.line(self, row: Int) -> Text { @rows[row].map(cell => "{cell.glyph}").join("") }
+
+// The row of the street that's this far above the ground.
+pub fn Screen.street_line(self, level: Int) -> Text { @line(@curb_row() - level) }
 
 // `hint` is what's just to the right of the crossing.
 pub data SeenCrossing { crossing: Crossing, column: Int, hint: Char }

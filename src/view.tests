@@ -27,6 +27,18 @@ test "the bus shelter scrolls into view" {
   expect player.sees("BUS STOP")
 }
 
+test "an obstacle is as many columns from the walker as it is steps away" {
+  var player = Player.new(3)
+  player.press(" ")
+  player.wait(each(0, 30))
+  shelter = player.game.walk.street.obstacle_on(1) else panic("the lot is empty")
+  screen = Screen.new(player.look())
+  roof = screen.street_line(6).char_list().find('▟') else panic("there's no roof")
+  mouth = screen.street_line(3).char_list().find('‿') else panic("there's no face")
+  expect roof - mouth == shelter.start - player.game.walk.distance
+  expect screen.street_line(9).contains("¯")
+}
+
 test "a window that's too small pauses the walk" {
   var player = Player.new(1)
   player.press(" ")
@@ -76,6 +88,7 @@ test "a knot shows the whole blocks covered, and the best outlasts a worse walk"
   player.press(" fffffffff")
   expect player.sees("Bean's leash ran out") and player.sees("You covered 0 blocks.")
   expect player.sees("Your best is 1.")
+  expect_true_picture(player.look(), player.game)
 }
 
 type Action = pass(Gap, Way) | space | wait
@@ -114,12 +127,22 @@ fn expect_hints(screen: Screen, walk: Walk) {
   }
 }
 
+// The ruler counts up to the limit, and the dotted line is at no other height.
+fn expect_limit_shown(screen: Screen, limit: Int) {
+  for level in 1..=9 {
+    line = screen.street_line(level)
+    expect line.starts_with(if level <= limit { "{level}" } else { "×" })
+    expect level == limit or not line.contains("¯")
+  }
+}
+
 // The gray behind the tightest leash, which is lighter than anything on the sidewalk.
 const highlight: tui.Color = :numbered(240)
 
 // Checks the screen's crossings against the braid's, and follows each leash from the hand to its
 // dog.
-fn expect_true_picture(frame: Frame, walk: Walk) {
+fn expect_true_picture(frame: Frame, game: Game) {
+  walk = game.walk
   expect_tightest_highlighted(frame, walk.braid)
   screen = Screen.new(frame)
   expect screen.crossings().map(seen => seen.crossing) == walk.braid.crossings
@@ -146,6 +169,11 @@ fn expect_true_picture(frame: Frame, walk: Walk) {
     }
   }
 
+  expect_limit_shown(screen, 9 - most)
+  blocks = walk.distance / 120
+  expect screen.line(0).words().list()[..8].join(" ")
+    == "Blocks {blocks} Best {max(blocks, game.earlier_best)} Height {walk.height} of {9 - most}"
+
   // Nothing else has the highlight.
   lit = screen.rows.sum(row => row.count(cell => cell.style.background == highlight))
   expect lit == leashes[tightest].cells.size
@@ -157,7 +185,7 @@ test "the leash with the least slack is highlighted on every screen" (
 ) {
   set_time_limit(120s)  // It draws a whole screen after each action.
   var player = Player.new(seed)
-  expect_true_picture(player.look(), player.game.walk)
+  expect_true_picture(player.look(), player.game)
   player.press(" ")
   for action in actions {
     match action {
@@ -168,7 +196,7 @@ test "the leash with the least slack is highlighted on every screen" (
       }
     }
 
-    expect_true_picture(player.look(), player.game.walk)
+    expect_true_picture(player.look(), player.game)
   }
 }
 
@@ -188,7 +216,7 @@ test "a braid of any length is drawn as it is, up to the knot" {
   for index, gap in longest_tangle + [0] {
     tighten(edit player.game.walk, gap)
     expect player.game.walk.braid.crossings.size == index + 1
-    expect_true_picture(player.look(), player.game.walk)
+    expect_true_picture(player.look(), player.game)
   }
 
   expect player.game.phase() is :knotted
@@ -210,7 +238,7 @@ test "a braid is drawn as it is while a new crossing slides along it" {
     // A pass moves the others along while the new one is on its way.
     if step == 22 { tighten(edit player.game.walk, 3) }
     frame = player.look()
-    expect_true_picture(frame, player.game.walk)
+    expect_true_picture(frame, player.game)
     last_columns.push(Screen.new(frame).crossings().last()?.column else panic("there's none"))
   }
 
@@ -225,7 +253,7 @@ test "a crossing that the dogs add to the longest braids is drawn too" {
   player.press(" ")
   for _ in 0..2 {
     player.wait(1)
-    expect_true_picture(player.look(), player.game.walk)
+    expect_true_picture(player.look(), player.game)
   }
 
   expect player.game.walk.braid.crossings.size == count + 1
