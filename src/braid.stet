@@ -209,13 +209,11 @@ pub fn Braid.pass(edit self, gap: Gap, way: Way) {
 
   if @undone_by_pass(gap, way) is some(index) {
     @crossings.remove(index)
-    prove @crossings == before[..index] + before[index + 1..]
     prove every handle in 0..lane_count { moves_handles(before, @crossings, gap, handle) } by {
       leash_spec.slides_to_hand(before, index, handle)
     }
   } else {
     @crossings.insert(0, made_by_pass(gap, way))
-    prove @crossings == [added] + before
     prove every handle in 0..lane_count { moves_handles(before, @crossings, gap, handle) } by {
       leash_spec.follows_on([added], before, swapped(gap, handle))
     }

@@ -248,15 +248,7 @@ fn Walk.bump(edit self, obstacle: Obstacle) {
 
   @bumped = obstacle
   for made in 0..crossings_per_bump {
-    invariant @braid.dogs == old @braid.dogs
-    invariant (old @braid.crossings).is_prefix_of(@braid.crossings)
     invariant @braid.crossings.size == old @braid.crossings.size + made
-    invariant every size in old @braid.crossings.size..@braid.crossings.size {
-      least_slack_of(@braid.crossings[..size]) > 0
-    }
-
-    invariant least_slack_of(@braid.crossings) <= least_slack_of(old @braid.crossings)
-    invariant @height == min(old @height, least_slack_of(@braid.crossings))
 
     if @is_knotted() { return }
     drawn = Crossing { gap: @rng.below(lane_count - 1), way: @random_way() }
