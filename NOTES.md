@@ -6,6 +6,7 @@
 - **What does hitting an obstacle do?** The spec ends a walk only by a knot. Here a bump startles the dogs into more crossings, and the walk goes on.
 - **Why ever come down?** The spec names only things to stride over. Here some things hang overhead too, or the best play would be to stay as tall as possible.
 - **Which leash is highlighted in a tie?** Just one: the one that's uppermost at the hand.
+- **How much time is fair?** Rule 7 is counted in steps. At least 12 clear ones come before each obstacle, and the legs need 4. From block 40 that leaves about a quarter of a second to press a key.
 
 ## Rules that must always hold
 1. Every crossing is kept, in order, until it cancels. It cancels only against its opposite, with no blocking crossing between them, and then it always does.

@@ -31,21 +31,46 @@ The stroke in the middle of a crossing is the leash that's on top. Find the same
 Z first would only add a crossing, since the first one shares a lane with the second and blocks it. Crossings of two separate pairs of leashes don't block each other.
 
 ## What's proved
+These hold on every street and for every tangle.
+
+**The braid**
 - A new crossing, from the dogs or the hand, cancels exactly when its opposite is there with no blocking crossing between them. All the others stay, in order, and no pair that could cancel is ever left.
 - A leash's slack is 9 less the crossings that it's in. A move changes the slack of just the two leashes in it, by one.
-- A pass never moves a dog, and the right pass always undoes the crossing nearest the hand.
-- The leash that's picked as the tightest has the least slack, and the walker is never taller than that. At each step the legs move two rows toward the height that you want, unless they get there or that leash holds them back.
-- The walk goes on until a leash has no slack. After that, no step or pass changes it. A bump never loosens the tightest leash.
-- Every obstacle has a height that gets by it with loose leashes, and enough clear street before it to go from any height to any other.
+- Short of a knot, a pass is always made, and never moves a dog. Any such tangle comes undone with one pass for each crossing, if the dogs add no more.
+
+**A step**
+- At every third step, the dog whose smell is nearest moves one lane toward it, if that's within 14 steps and it isn't in that lane yet.
+- The walker then bumps an obstacle exactly when they're at it, at a height that doesn't get by, and haven't bumped it already. No obstacle is bumped twice.
+- A bump adds three crossings, none of which cancels, and stops early only at a knot. A step does nothing else to the crossings.
+
+**Height**
+- The leash that's picked as the tightest has the least slack, and the walker is never taller than that.
+- At each step the legs move two rows toward the height that you want, unless they get there or that leash holds them back. So four steps are enough to get as tall as it has allowed during them.
+
+**The end and the score**
+- The walk goes on until a leash has no slack. After that, no step or pass changes it, and the next walk has the next seed.
+- The score is the whole blocks of 120 steps. No key changes it or starts another walk before the knot, and the best score never falls. Nothing moves during a pause.
+- The time that's set for a step is 100 ms at first and 30 ms from block 40, and never grows.
+
+**A fair street**
+- Every obstacle has a height that gets by it. A walker of any height who sets off for that one once the last obstacle is behind them gets by, as long as the leashes keep one slack to spare.
+- A player who makes at most one change of one row and one pass at each step can walk any distance with no bump and no knot. This counts steps, and doesn't say that a person is quick enough.
+
+The proofs stop at the game's state, and cover the calls that return. Indexes and arithmetic that aren't proved safe are checked as the game runs.
 
 ## What's only tested
-The keys, the score, the dogs' chasing, when a bump happens, and everything that's drawn, including the highlight. Simulated players of different speeds check the difficulty, and test/run.stet plays a short walk on the built program. Indexes and arithmetic that aren't proved safe are checked as the game runs.
+- **The screen.** The tests read whole screens as a player would. They compare the drawn crossings with the braid, at every length and while one slides, and follow each leash from the hand to its dog, checking its color, its label and the highlight. They also check the hints, the top bar, the height limit and where an obstacle is drawn. The scenery isn't checked.
+- **The keys and the clock.** Which key does what, that steps are really taken at their times, and that a small window pauses the walk.
+- **What's left to chance.** Which obstacles and smells turn up, which way a dog goes, and where startled dogs cross. The least height that each obstacle needs is checked against its picture.
+- **The difficulty,** with simulated players of different speeds.
+- **The program itself:** `--seed`, the best score that's printed, and putting the terminal back. test/run.stet plays a short walk on the built program.
 
 ## The code
 | In src/ | What it has |
 |-|-|
 | crossing, braid | Crossings, how they cancel, and slack |
-| leash_spec | What following a leash means, for the proofs |
+| leash_spec, walk_spec | What following a leash and taking a step mean, for the proofs |
+| fairness | Proofs that play the game, to show that it can be played |
 | dog, street | The dogs, and the obstacles and smells that a seed gives |
 | walk, game | One walk, and a sitting of several |
 | keys, controls | What each key does |
