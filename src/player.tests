@@ -21,6 +21,12 @@ pub fn Player.press(edit self, keys: Str) {
   _ = @look()
 }
 
+// A real resize is drawn at once, without waiting for the timer.
+pub fn Player.resize(edit self, size: (Int, Int)) {
+  @session.resize(size)
+  _ = @look()
+}
+
 pub fn Player.wait(edit self, steps: Int) {
   for _ in 0..steps { @let_pass(@game.walk.pace()) }
 }

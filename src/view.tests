@@ -43,14 +43,40 @@ test "a window that's too small pauses the walk" {
   var player = Player.new(1)
   player.press(" ")
   player.wait(2)
-  player.session.resize(each((79, 24), (80, 23), (1, 1), (0, 0)))
-  _ = player.look()  // A real resize is drawn at once, without waiting for the timer.
+  player.resize(each((79, 24), (80, 23), (1, 1), (0, 0)))
   player.wait(5)
   expect player.game.phase() is :paused and player.game.walk.distance == 2
-  player.session.resize((60, 20))
+  player.resize((60, 20))
   expect player.sees("needs 80 columns and 24 rows")
-  player.session.resize((200, 60))
+  player.resize((200, 60))
   expect player.sees("Mabel")
+}
+
+test "keys can't tie a knot in a walk that a small window hides" {
+  var player = Player.new(1)
+  player.press(" ")
+  player.resize((60, 20))
+  player.wait(each(0, 1))
+  player.press(each("", " ") + "aaaaaaaaa")
+  expect player.game.walk.braid.crossings == [] and player.game.phase() is :paused
+}
+
+test "a knot's score is still there when the window is large again" {
+  var player = Player.new(1)
+  player.press(" aaaaaaaaa")
+  player.resize((60, 20))
+  player.press(each(" ", "\r"))
+  player.resize((80, 24))
+  expect player.sees("You covered 0 blocks.")
+}
+
+test "Q quits from a small window, as it says" {
+  var player = Player.new(1)
+  player.press(" ")
+  player.resize((60, 20))
+  expect player.sees("press Q to quit")
+  player.press(each("q", "Q"))
+  expect player.session.has_quit()
 }
 
 test "a step takes 100 ms at first, and 30 ms from block 40" {
