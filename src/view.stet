@@ -26,21 +26,28 @@ pub fn show(edit game: Game) {
     identical(game.walk, old game.walk)
   }
 
-  controls.handle_keys(edit game)
-  ui.with_size((columns, rows) => {
-    has_room = columns >= min_columns and rows >= min_rows
-    if game.phase() is :walking and ui.every("step", game.walk.pace()) {
-      if has_room { game.walk.step() } else { game.pause() }
-    }
+  ui.with_size((columns, rows) => show_in_window(edit game, columns, rows))
+}
 
-    if has_room {
-      ui.canvas((edit frame) => draw(edit frame, game))
-    } else {
-      ui.text(
-        "The walker needs {min_columns} columns and {min_rows} rows. Enlarge the window, or press Q to quit."
-      )
-    }
-  })
+fn show_in_window(edit game: Game, columns: Size, rows: Size) {
+  // A walk that can't be seen waits for the player, just as it was.
+  claim if columns < 80 or rows < 24 {
+    identical(game.walk, old game.walk) and not game.phase() is :walking
+  }
+
+  controls.handle_keys(edit game)
+  has_room = columns >= min_columns and rows >= min_rows
+  if game.phase() is :walking and ui.every("step", game.walk.pace()) {
+    if has_room { game.walk.step() } else { game.pause() }
+  }
+
+  if has_room {
+    ui.canvas((edit frame) => draw(edit frame, game))
+  } else {
+    ui.text(
+      "The walker needs {min_columns} columns and {min_rows} rows. Enlarge the window, or press Q to quit."
+    )
+  }
 }
 
 // The street takes whatever rows the sidewalk and the two bars leave.

@@ -4,7 +4,7 @@ import ./crossing { Crossing, Gap, Way }
 import ./fairness { perfect_walk }
 import ./keys
 import ./onlooker { Screen }
-import ./player { Player, right }
+import ./player { Player, down, left, right, up }
 import ./walk { Walk }
 
 fn row_with(frame: Frame, text: Str) -> Size? {
@@ -77,6 +77,51 @@ test "Q quits from a small window, as it says" {
   expect player.sees("press Q to quit")
   player.press(each("q", "Q"))
   expect player.session.has_quit()
+}
+
+// A key, or so many milliseconds without one.
+type Input =
+  | pass(Gap, Way)
+  | taller
+  | shorter
+  | tallest
+  | lowest
+  | space
+  | enter
+  | escape
+  | wait(u8)
+
+fn Player.give(edit self, input: Input) {
+  match input {
+    :pass(gap, way) => @press("{keys.pass_key(gap, way)}")
+    :taller => @press(up)
+    :shorter => @press(down)
+    :tallest => @press(right)
+    :lowest => @press(left)
+    :space => @press(" ")
+    :enter => @press("\r")
+    :escape => @press("\x1b")
+    :wait(ms) => @let_pass(Duration.from_ms(ms))
+  }
+}
+
+test "whatever happens while a small window hides the game, it comes back as it was left" (
+  columns: u8,
+  rows: u8,
+  hidden: List<Input>,
+) {
+  // It's hidden at the title, on the way, in a pause or at a knot.
+  opening = each("", " as{right}", " as ", " aaaaaaaaa")
+  var player = Player.new(1), undisturbed = Player.new(1)
+  player.press(opening)
+  undisturbed.press(opening)
+  if undisturbed.game.phase() is :walking { undisturbed.press(" ") }
+
+  player.resize(each((columns % 80, Int(rows)), (Int(columns), rows % 24)))
+  for input in hidden { player.give(input) }
+  player.resize((80, 24))
+  expect player.look().text() == undisturbed.look().text()
+  expect player.game.walk.wanted_height == undisturbed.game.walk.wanted_height
 }
 
 test "a step takes 100 ms at first, and 30 ms from block 40" {
