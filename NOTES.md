@@ -26,5 +26,5 @@
 - A block is 120 steps. A step takes 100 ms at first, and 30 ms from block 40. Smells go from 4 a block to 15, and harder obstacles join in up to block 6. Every other block ends at a bus shelter.
 - For the first three blocks, a crossing that can be undone has its key beside it.
 - Legs and leashes can't be moved during a pause. Esc pauses too, Enter goes on too, and Caps Lock makes no difference.
-- A window under 80 by 24 pauses the walk.
+- A window under 80 by 24 pauses the walk at once. Until it's large again, the keys can only quit.
 - Each new walk uses the next seed. The best score lasts for the sitting and is printed at the end, and nothing is saved.

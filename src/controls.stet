@@ -26,8 +26,12 @@ pub fn handle_keys(edit game: Game) {
     }
   } else {
     if ui.is_pressed(:char(' ')) or ui.is_pressed(:enter) { game.go() }
-    if is_letter_pressed('Q') { ui.quit() }
+    handle_quit_key()
   }
+}
+
+pub fn handle_quit_key() {
+  if is_letter_pressed('Q') { ui.quit() }
 }
 
 fn steer(edit walk: Walk) {

@@ -12,7 +12,7 @@ import ./text_view
 const min_columns = 80
 const min_rows = 24
 
-// This runs again after every key or timer, so the game changes only inside a handler.
+// This runs again after every key or timer, so the walk changes only inside a handler.
 pub fn show(edit game: Game) {
   // A walk goes on until its knot, and the best score is never lost.
   claim if not (old game.walk).is_knotted() {
@@ -35,19 +35,23 @@ fn show_in_window(edit game: Game, columns: Size, rows: Size) {
     identical(game.walk, old game.walk) and not game.phase() is :walking
   }
 
-  controls.handle_keys(edit game)
-  has_room = columns >= min_columns and rows >= min_rows
-  if game.phase() is :walking and ui.every("step", game.walk.pace()) {
-    if has_room { game.walk.step() } else { game.pause() }
+  if columns < min_columns or rows < min_rows {
+    ask_for_room(edit game)
+    return
   }
 
-  if has_room {
-    ui.canvas((edit frame) => draw(edit frame, game))
-  } else {
-    ui.text(
-      "The walker needs {min_columns} columns and {min_rows} rows. Enlarge the window, or press Q to quit."
-    )
-  }
+  controls.handle_keys(edit game)
+  if game.phase() is :walking and ui.every("step", game.walk.pace()) { game.walk.step() }
+  ui.canvas((edit frame) => draw(edit frame, game))
+}
+
+fn ask_for_room(edit game: Game) {
+  // This needs no handler, since pausing again changes nothing.
+  game.pause()
+  controls.handle_quit_key()
+  ui.text(
+    "The walker needs {min_columns} columns and {min_rows} rows. Enlarge the window, or press Q to quit."
+  )
 }
 
 // The street takes whatever rows the sidewalk and the two bars leave.
