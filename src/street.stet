@@ -44,8 +44,10 @@ pub data Street { seed: Int }
 
 pub fn Street.obstacle_on(self, lot: Size) -> Obstacle? {
   claim (result is none) == (lot == 0)
+
+  // An obstacle stays on its lot, and has at least 12 clear steps before it.
   claim if result is some(found) {
-    lot * lot_length + clear_length <= found.start
+    lot * lot_length + 12 <= found.start
       and found.start + found.kind.width <= (lot + 1) * lot_length
   }
 

@@ -153,9 +153,9 @@ pub fn Walk.step(edit self) {
     @distance == old @distance + 1
   }
 
-  // The legs head for the wanted height at full speed, and only the tightest leash holds them back.
+  // The legs move two rows toward the wanted height, and only the tightest leash holds them back.
   spec goal = min(old @wanted_height, least_slack_of(old @braid.crossings))
-  spec moved = max(min(goal, old @height + leg_speed), old @height - leg_speed)
+  spec moved = max(min(goal, old @height + 2), old @height - 2)
   claim @height == min(moved, least_slack_of(@braid.crossings))
   claim @wanted_height == old @wanted_height
 
