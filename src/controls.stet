@@ -17,6 +17,9 @@ pub fn handle_keys(edit game: Game) {
 
   claim game.best() == (old game).best()
 
+  // Leashes are only passed by the key for that pair and that way.
+  claim before Walk.pass(_, gap, way) { last is_letter_pressed(pass_key(gap, way)) returned true }
+
   if game.phase() is :walking {
     steer(edit game.walk)
 

@@ -7,6 +7,7 @@ import ./leash_view
 import ./sidewalk_view
 import ./street_view
 import ./text_view
+import ./walk { Walk }
 
 // There's room for the tallest walker and the longest braid.
 const min_columns = 80
@@ -26,6 +27,14 @@ pub fn show(edit game: Game) {
     identical(game.walk, old game.walk)
   }
 
+  // Only the player starts a walk or ends a pause, by Space or Enter.
+  claim before Game.go(_) {
+    last ui.is_pressed(key) returned true and key is :char(' ') | :enter
+  }
+
+  // A step is only taken when its timer is due.
+  claim before Walk.step(walk) { last ui.every("step", walk.pace()) returned true }
+
   ui.with_size((columns, rows) => show_in_window(edit game, columns, rows))
 }
 
@@ -34,6 +43,9 @@ fn show_in_window(edit game: Game, columns: Size, rows: Size) {
   claim if columns < 80 or rows < 24 {
     identical(game.walk, old game.walk) and not game.phase() is :walking
   }
+
+  // One beat of the timer is never two steps.
+  claim Walk.step.calls.size <= 1
 
   if columns < min_columns or rows < min_rows {
     ask_for_room(edit game)
