@@ -25,6 +25,20 @@ test "a dog's next smell is shown in its lane" (seed: Int) {
   expect lines_of(walk)[lane_row(smell.lane)].contains("≈{smell.dog.favorite_smell}")
 }
 
+test "a smell has the color of the dog that wants it" {
+  var frame = Frame.new((300, leash_view.rows))
+  paint(Walk.new(each(0..5)), 300).show(edit frame, 0)
+  runs = frame.runs().flat_map(row => row)
+  smells = runs.filter(run => run.text.contains("≈"))
+  expect smells.size >= 4
+  for smell in smells {
+    dog = Dog.all.first_where(dog => "≈{dog.favorite_smell}".starts_with(smell.text.trim()))
+      else panic("nobody wants it")
+    label = runs.first_where(run => run.text.contains(dog.title)) else panic("it has no label")
+    expect smell.style.color == label.style.color
+  }
+}
+
 // Five leashes with eight crossings each make 20, and the knot is one more.
 test "the longest braid fits between the hand and the dogs" {
   count = each(1..=21)

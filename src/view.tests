@@ -147,6 +147,19 @@ test "a card explains the game, and another shows a pause" {
   expect player.sees("SIT. STAY.")
 }
 
+test "the card and the bottom bar name the stroke that each row of keys undoes" {
+  (on_card, on_bar, twist) = each(("A S D F", "ASDF over", "z"), ("Z X C V", "ZXCV under", "a"))
+  var player = Player.new(1)
+  title = player.look().text()
+  player.press(" {twist}")
+  [seen] = Screen.new(player.look()).crossings() else panic("there's one crossing")
+  stroke = if seen.crossing.way is :over { '\u{2572}' } else { '\u{2571}' }
+  expect title.lines().any(line => line.contains(on_card) and line.contains("undoes a {stroke}"))
+  expect player.sees("{on_bar} {stroke}")
+  player.press(on_card[..1])
+  expect player.game.walk.braid.crossings == []
+}
+
 test "a knot shows the whole blocks covered, and the best outlasts a worse walk" {
   var player = Player.new(1)
   player.press(" ")
