@@ -6,7 +6,9 @@
 - **What does hitting an obstacle do?** The spec ends a walk only by a knot. Here a bump startles the dogs into more crossings, and the walk goes on.
 - **Why ever come down?** The spec names only things to stride over. Here some things hang overhead too, or the best play would be to stay as tall as possible.
 - **Which leash is highlighted in a tie?** Just one: the one that's uppermost at the hand.
-- **How much time is fair?** Rule 7 is counted in steps. At least 12 clear ones come before each obstacle, and the legs need 4. From block 40 that leaves about a quarter of a second to press a key.
+- **How much time is fair?** Rule 7 is counted in steps. At least 12 clear ones come before each obstacle, and the legs need 4. From block 40 that's about a third of a second, and a taxi stand after a double-decker takes three keys in that time, as in block 45 of seed 178. The clear stretch could grow with the pace instead.
+- **May a pause be used to think?** Here it leaves the braid in view, and going on starts the step's time afresh. So a player who taps Space, a key and Space within one step's time can undo any tangle without moving. A pause could hide the braid instead, or be rationed.
+- **Should the player be eased back in?** Here the walk goes on at once after Ctrl-Z and `fg`. And a Space that comes just too late to pause starts the next walk, before the knot's score can be read. Each could wait for another key.
 
 ## Rules that must always hold
 1. Every crossing is kept, in order, until it cancels. It cancels only against its opposite, with no blocking crossing between them, and then it always does.
@@ -19,8 +21,9 @@
 
 ## Other rules that a player would notice
 - The legs remember the height that was asked for. If the leashes hold them down, they spring back up as slack returns. Down always counts from where they would stop.
+- An obstacle's tag goes by the walker's height now, so it can say ok while the legs are on their way to a height that isn't.
 - A crossing that lowers the limit pulls the walker down at once, even on top of an obstacle.
-- An obstacle is bumped at most once. A bump's crossings never cancel, and they stop at a knot.
+- An obstacle is bumped at most once. A bump's crossings never cancel one that's there, and they stop at a knot.
 - A wrong pass adds a crossing, and can tie the knot.
 - Only the nearest smell is chased. Its dog changes one lane at a time, going over or under by chance.
 - A block is 120 steps. A step takes 100 ms at first, and 30 ms from block 40. Smells go from 4 a block to 15, and harder obstacles join in up to block 6. Every other block ends at a bus shelter.

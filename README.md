@@ -50,7 +50,8 @@ These hold on every street and for every tangle.
 **The end and the score**
 - The walk goes on until a leash has no slack. After that, no step or pass changes it, and the next walk has the next seed.
 - The score is the whole blocks of 120 steps. No key changes it or starts another walk before the knot, and the best score never falls. Nothing moves during a pause.
-- The time that's set for a step is 100 ms at first and 30 ms from block 40, and never grows.
+- The time that's set for a step is 100 ms at first and 30 ms from block 40, and never grows. A step is only taken at a beat of that timer, and only one.
+- Only Space or Enter starts a walk or ends a pause. While the game is told that its window is under 80 by 24, the walk is stopped, and no key changes it.
 
 **A fair street**
 - Every obstacle has a height that gets by it. A walker of any height who sets off for that one once the last obstacle is behind them gets by, as long as the leashes keep one slack to spare.
@@ -59,8 +60,8 @@ These hold on every street and for every tangle.
 The proofs stop at the game's state, and cover the calls that return. Indexes and arithmetic that aren't proved safe are checked as the game runs.
 
 ## What's only tested
-- **The screen.** The tests read whole screens as a player would. They compare the drawn crossings with the braid, at every length and while one slides, and follow each leash from the hand to its dog, checking its color, its label and the highlight. They also check the hints, the top bar, the height limit and where an obstacle is drawn. The scenery isn't checked.
-- **The keys and the clock.** Which key does what, that steps are really taken at their times, and that a small window pauses the walk.
+- **The screen.** The tests read whole screens as a player would. They compare the drawn crossings with the braid, at every length and while one slides, and follow each leash from the hand to its dog, checking its color, its label and the highlight. They also check the hints, the key instructions, the top bar, the height limit, the smells' lanes and colors, where an obstacle is drawn, and that its tag and picture show the heights that get by. The skyline and the paving aren't checked.
+- **The keys and the clock.** Which key does what, that steps are really taken at their times, and that a resize reaches the game.
 - **What's left to chance.** Which obstacles and smells turn up, which way a dog goes, and where startled dogs cross. The least height that each obstacle needs is checked against its picture.
 - **The difficulty,** with simulated players of different speeds.
 - **The program itself:** `--seed`, the best score that's printed, and putting the terminal back. test/run.stet plays a short walk on the built program.
