@@ -110,6 +110,8 @@ test "whatever happens while a small window hides the game, it comes back as it 
   rows: u8,
   hidden: List<Input>,
 ) {
+  set_time_limit(120s)  // It draws a screen after each input.
+
   // It's hidden at the title, on the way, in a pause or at a knot.
   opening = each("", " as{right}", " as ", " aaaaaaaaa")
   var player = Player.new(1), undisturbed = Player.new(1)
