@@ -28,6 +28,7 @@ pub fn show(edit game: Game) {
   }
 
   // Only the player starts a walk or ends a pause, by Space or Enter.
+  claim if not (old game).phase() is :walking and game.phase() is :walking { Game.go called }
   claim before Game.go(_) {
     last ui.is_pressed(key) returned true and key is :char(' ') | :enter
   }
