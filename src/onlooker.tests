@@ -38,6 +38,11 @@ pub fn Screen.line(self, row: Int) -> Text { @rows[row].map(cell => "{cell.glyph
 // The row of the street that's this far above the ground.
 pub fn Screen.street_line(self, level: Int) -> Text { @line(@curb_row() - level) }
 
+// The heights on the ruler that have a mark beside them.
+pub fn Screen.marked_heights(self) -> List<Int> {
+  List.filled_by(9, index => index + 1).filter(level => @glyph(1, @curb_row() - level) == '◄')
+}
+
 // `hint` is what's just to the right of the crossing.
 pub data SeenCrossing { crossing: Crossing, column: Int, hint: Char }
 

@@ -1,4 +1,6 @@
 import extra/tui { Frame }
+import ./onlooker { Screen }
+import ./player { Player, down, right }
 import ./walk { Height }
 
 fn shows(walk: Walk, text: Str) -> Bool {
@@ -77,4 +79,43 @@ test "the walker's body is drawn clear of an obstacle at just the heights that g
   hat = body.find_where(row => row.contains("▄███▄")) else panic("there's no hat")
   coat = body.find_where(row => row.contains("▐███▙")) else panic("there's no coat")
   expect obstacle[hat..coat + 1].all(row => row.is_blank()) == kind.lets_by(walk.height)
+}
+
+// On this street, the first obstacle is a tree, and the second is a bus shelter.
+const tree_first = 7
+
+fn first_obstacle(walk: Walk) -> Obstacle {
+  walk.street.obstacle_on(1) else panic("the lot is empty")
+}
+
+test "a tag doesn't say ok while the legs are set to spring up into the tree" {
+  var player = Player.new(tree_first)
+  tree = first_obstacle(player.game.walk)
+  player.press(" {right}aaaaaa")
+  player.wait(4)
+  expect player.sees("Height 3 of 3") and player.sees("1-3 ↓")
+  expect Screen.new(player.look()).marked_heights() == [9]
+
+  player.wait(each(0, 35))
+  player.press(down)
+  expect Screen.new(player.look()).marked_heights() == [2] and player.sees("1-3 ok")
+
+  player.wait(tree.start - player.game.walk.distance)
+  player.press("zzzzzz")
+  while player.game.walk.distance < tree.end() {
+    player.wait(1)
+    expect player.game.walk.height == 2 and player.game.walk.bumped is none
+  }
+
+  expect player.game.walk.greatest_height() > 3
+}
+
+test "a tag says untangle even if the height that was asked for would get by" {
+  var player = Player.new(tree_first)
+  player.press(" {right}aaaaaa")
+  while not player.sees("6+") { player.wait(1) }
+
+  // The rest of the tag scrolls in.
+  player.wait(10)
+  expect player.sees("6+ untangle!")
 }
