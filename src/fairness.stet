@@ -1,7 +1,9 @@
 // Proves that the game can be played, by playing it. The game itself runs none of this.
 import ./braid { least_slack_of }
+import ./crossing { Crossing }
 import ./dog { Dog }
-import ./street { Obstacle, lot_length }
+import ./street { Kind, Obstacle, lot_length }
+import ./street_view { advice }
 import ./walk { Height, Walk }
 
 // Any tangle short of a knot comes undone with one key for each crossing, and no dog moves.
@@ -65,6 +67,24 @@ pub fn gets_by(take walk: Walk, height: Height) -> Bool {
   }
 
   walk.bumped == bumped
+}
+
+// Once a tag says ok, no run of passes and steps takes the walker to a height that bumps its
+// obstacle, unless new crossings pull the limit below what it needs. A move of none is a step.
+pub fn stays_clear(take walk: Walk, kind: Kind, moves: [Crossing?]) -> Bool {
+  require advice(walk, kind) is :stay
+
+  claim result
+
+  for move in moves {
+    invariant advice(walk, kind) is :stay
+
+    if move is some(pass) { walk.pass(pass.gap, pass.way) } else { walk.step() }
+    if walk.greatest_height() < kind.lowest { return true }
+    if not kind.lowest <= walk.height <= kind.highest { return false }
+  }
+
+  true
 }
 
 // On any street and for any distance, one arrow and one pass at each step are enough to bump

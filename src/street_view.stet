@@ -81,14 +81,14 @@ fn draw_ruler(edit canvas: Canvas, walk: Walk) {
 }
 
 // What the player has to do to get by an obstacle.
-table Advice | mark: Str   | color: Color {
-  stay       | "ok"        | 120
-  rise       | "↑"         | 227
-  duck       | "↓"         | 227
-  untangle   | "untangle!" | 203
+pub table Advice | mark: Str   | color: Color {
+  stay           | "ok"        | 120
+  rise           | "↑"         | 227
+  duck           | "↓"         | 227
+  untangle       | "untangle!" | 203
 }
 
-fn advice(walk: Walk, kind: Kind) -> Advice {
+pub fn advice(walk: Walk, kind: Kind) -> Advice {
   if walk.greatest_height() < kind.lowest { return :untangle }
   if walk.height < kind.lowest { :rise } else if walk.height > kind.highest { :duck } else { :stay }
 }

@@ -52,15 +52,17 @@ fn alone(draw: fn(edit Canvas)) -> List<Text> {
 }
 
 test "a tag gives just the heights that get by, and the way to one of them" {
-  (kind, height, limit) = (each(Kind.all), each(1..=9), each(1..=9))
-  walk = standing_at(height, limit)
+  (kind, height, limit, asked) = (each(Kind.all), each(1..=9), each(1..=9), each(1..=9))
+  var walk = standing_at(height, limit)
+  walk.reach_for(asked)
   good = List.filled_by(9, index => index + 1).filter(level => kind.lets_by(level))
   heights = if good.has(9) { "{good[0]}+" } else { "{good[0]}-{good[good.size - 1]}" }
-  mark = if good.has(walk.height) {
-    "ok"
-  } else if good.all(level => level > limit) {
+  wrong = [asked, walk.height].filter(level => not good.has(level))
+  mark = if good.all(level => level > limit) {
     "untangle!"
-  } else if good.all(level => level > walk.height) {
+  } else if wrong.is_empty() {
+    "ok"
+  } else if good.all(level => level > wrong[0]) {
     "↑"
   } else {
     "↓"
@@ -68,6 +70,14 @@ test "a tag gives just the heights that get by, and the way to one of them" {
 
   rows = alone((edit canvas) => draw_obstacle(edit canvas, walk, Obstacle { kind, start: 30 }))
   expect rows.any(row => "{row} ".contains(" {heights} {mark} "))
+}
+
+test "the height that was asked for is marked, wherever the legs and the limit are" {
+  var player = Player.new(quiet_start)
+  player.game.walk = standing_at(each(1..=9), each(1, 5, 9))
+  asked = each(1..=9)
+  player.game.walk.reach_for(asked)
+  expect Screen.new(player.look()).marked_heights() == [asked]
 }
 
 test "the walker's body is drawn clear of an obstacle at just the heights that get by" {
