@@ -18,10 +18,11 @@
 5. Any tangle short of a knot can be undone with my keys, and passing leashes never moves a dog.
 6. The walk ends when a leash runs out of slack, and only then. My score is the whole blocks covered by then.
 7. The street is fair: every obstacle can be passed at some height, and there's time to get there from the last one.
+8. While a tag says ok, untangling never takes me to a height that bumps its obstacle.
 
 ## Other rules that a player would notice
 - The legs remember the height that was asked for. If the leashes hold them down, they spring back up as slack returns. Down always counts from where they would stop.
-- An obstacle's tag goes by the walker's height now, so it can say ok while the legs are on their way to a height that isn't.
+- A tag says "untangle!" if the limit is too low for its obstacle. Otherwise its arrow corrects the height that was asked for, or if that gets by, the present height.
 - A crossing that lowers the limit pulls the walker down at once, even on top of an obstacle.
 - An obstacle is bumped at most once. A bump's crossings never cancel one that's there, and they stop at a knot.
 - A wrong pass adds a crossing, and can tie the knot.

@@ -11,6 +11,8 @@ It needs a terminal of at least 80 columns and 24 rows, and looks best in 256 co
 ## How to play
 Each leash starts with 9 slack, and loses one for each crossing that it's in. The leash with the least slack is highlighted, and its slack is as tall as you can get. A bus shelter needs 6. If you bump into something, the startled dogs make three more crossings. A leash with no slack is a knot.
 
+The ◄ beside the ruler marks the height that you asked for, which your legs spring back to as slack returns. An obstacle's tag gives the heights that get by, and says ok when both that height and your present one do.
+
 | Key | What it does |
 |-|-|
 | ↑ ↓ | One row taller or shorter |

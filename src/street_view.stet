@@ -68,6 +68,7 @@ fn draw_limit(edit canvas: Canvas, walk: Walk) {
   for column in 1..canvas.columns by 2 { canvas.put(column, row, '¯', ink) }
 }
 
+// The mark beside the ruler is at the height that was asked for, even above the limit.
 fn draw_ruler(edit canvas: Canvas, walk: Walk) {
   for level in 1..=full_slack {
     ink = if level == walk.height { Ink { color: 231, bold: true } } else { Ink { color: 244 } }
@@ -78,6 +79,8 @@ fn draw_ruler(edit canvas: Canvas, walk: Walk) {
       ink,
     )
   }
+
+  canvas.put(1, row_of(canvas, walk.wanted_height), '◄', Ink { color: 231, bold: true })
 }
 
 // What the player has to do to get by an obstacle.
@@ -90,7 +93,14 @@ pub table Advice | mark: Str   | color: Color {
 
 pub fn advice(walk: Walk, kind: Kind) -> Advice {
   if walk.greatest_height() < kind.lowest { return :untangle }
-  if walk.height < kind.lowest { :rise } else if walk.height > kind.highest { :duck } else { :stay }
+
+  // The legs head for the height that was asked for as soon as there's slack, so that comes first.
+  for height in [Int(walk.wanted_height), walk.height] {
+    if height < kind.lowest { return :rise }
+    if height > kind.highest { return :duck }
+  }
+
+  :stay
 }
 
 // The tag gives the heights that get by. It goes over the obstacle, or under it if it hangs.
