@@ -76,3 +76,14 @@ test "Caps Lock makes no difference to any letter" {
   expect capital.session.has_quit() == small.session.has_quit()
   expect capital.session.has_quit() or capital.game.walk.braid.crossings.size == 2
 }
+
+test "a Space that comes too late to pause leaves the score card up" {
+  var player = Player.new(7)
+  player.press(" aaaaaaaaa   ")
+  expect player.sees("WHAT A KNOT!") and player.sees("Enter: another walk")
+  expect not player.sees("Space:")
+  player.press("\r")
+  expect player.game.phase() is :walking and player.game.walk.street.seed == 8
+  player.press(" ")
+  expect player.sees("SIT. STAY.")
+}
