@@ -1,7 +1,9 @@
 // Plays the game through its screen and keys, with no terminal.
 import extra/term_ui as ui
 import extra/tui { Frame }
+import ./crossing { Gap, Way }
 import ./game { Game }
+import ./keys
 import ./view
 
 pub data Player { game: Game, session: ui.Session }
@@ -34,6 +36,32 @@ pub fn Player.wait(edit self, steps: Int) {
 pub fn Player.let_pass(edit self, time: Duration) {
   @session.advance(time)
   _ = @look()
+}
+
+// A key, or so many milliseconds without one.
+pub type Input =
+  | pass(Gap, Way)
+  | taller
+  | shorter
+  | tallest
+  | lowest
+  | space
+  | enter
+  | escape
+  | wait(u8)
+
+pub fn Player.give(edit self, input: Input) {
+  match input {
+    :pass(gap, way) => @press("{keys.pass_key(gap, way)}")
+    :taller => @press(up)
+    :shorter => @press(down)
+    :tallest => @press(right)
+    :lowest => @press(left)
+    :space => @press(" ")
+    :enter => @press("\r")
+    :escape => @press("\x1b")
+    :wait(ms) => @let_pass(Duration.from_ms(ms))
+  }
 }
 
 pub const up = "\x1b[A"

@@ -33,6 +33,12 @@ pub fn show(edit game: Game) {
     last ui.is_pressed(key) returned true and key is :char(' ') | :enter
   }
 
+  // The score card stays until Enter is pressed.
+  claim if (old game).phase() is :knotted {
+    ui.is_pressed(:enter) returned true
+      or (identical(game.walk, old game.walk) and game.earlier_best == old game.earlier_best)
+  }
+
   // A step is only taken when its timer is due.
   claim before Walk.step(walk) { last ui.every("step", walk.pace()) returned true }
 

@@ -4,7 +4,7 @@ import ./crossing { Crossing, Gap, Way }
 import ./fairness { perfect_walk }
 import ./keys
 import ./onlooker { Screen }
-import ./player { Player, down, left, right, up }
+import ./player { Input, Player, right }
 import ./walk { Walk }
 
 fn row_with(frame: Frame, text: Str) -> Size? {
@@ -79,32 +79,6 @@ test "Q quits from a small window, as it says" {
   expect player.session.has_quit()
 }
 
-// A key, or so many milliseconds without one.
-type Input =
-  | pass(Gap, Way)
-  | taller
-  | shorter
-  | tallest
-  | lowest
-  | space
-  | enter
-  | escape
-  | wait(u8)
-
-fn Player.give(edit self, input: Input) {
-  match input {
-    :pass(gap, way) => @press("{keys.pass_key(gap, way)}")
-    :taller => @press(up)
-    :shorter => @press(down)
-    :tallest => @press(right)
-    :lowest => @press(left)
-    :space => @press(" ")
-    :enter => @press("\r")
-    :escape => @press("\x1b")
-    :wait(ms) => @let_pass(Duration.from_ms(ms))
-  }
-}
-
 test "whatever happens while a small window hides the game, it comes back as it was left" (
   columns: u8,
   rows: u8,
@@ -175,6 +149,22 @@ test "a knot shows the whole blocks covered, and the best outlasts a worse walk"
   expect player.sees("Bean's leash ran out") and player.sees("You covered 0 blocks.")
   expect player.sees("Your best is 1.")
   expect_true_picture(player.look(), player.game)
+}
+
+test "the score card stays just as it is, whatever is pressed but Enter" (inputs: List<Input>) {
+  set_time_limit(120s)  // It draws a screen after each input.
+  var player = Player.new(1)
+  player.press(" aaaaaaaaa")
+  card = player.look().text()
+  for input in inputs {
+    player.give(input)
+    if input is :enter {
+      expect not player.sees("WHAT A KNOT!")
+      return
+    }
+
+    expect player.look().text() == card
+  }
 }
 
 type Action = pass(Gap, Way) | space | wait
