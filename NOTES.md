@@ -19,6 +19,7 @@
 6. The walk ends when a leash runs out of slack, and only then. My score is the whole blocks covered by then.
 7. The street is fair: every obstacle can be passed at some height, and there's time to get there from the last one.
 8. While a tag says ok, untangling never takes me to a height that bumps its obstacle.
+9. My score card stays until I press Enter or quit.
 
 ## Other rules that a player would notice
 - The legs remember the height that was asked for. If the leashes hold them down, they spring back up as slack returns. Down always counts from where they would stop.

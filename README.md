@@ -20,6 +20,7 @@ The ◄ beside the ruler marks the height that you asked for, which your legs sp
 | A S D F | Pass the first, second, third or fourth leash **over** the one below it |
 | Z X C V | Pass it **under** |
 | Space | Start, pause or go on |
+| Enter | Start another walk after a knot |
 | Q | Pause, and then quit |
 
 The stroke in the middle of a crossing is the leash that's on top. Find the same stroke at the left of that row, and press its key. Here S undoes the first crossing, and then Z undoes the second:

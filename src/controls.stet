@@ -28,7 +28,9 @@ pub fn handle_keys(edit game: Game) {
       game.pause()
     }
   } else {
-    if ui.is_pressed(:char(' ')) or ui.is_pressed(:enter) { game.go() }
+    // At a knot, a Space may be one that came too late to pause.
+    takes_space = not game.phase() is :knotted
+    if (takes_space and ui.is_pressed(:char(' '))) or ui.is_pressed(:enter) { game.go() }
     handle_quit_key()
   }
 }

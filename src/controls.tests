@@ -43,11 +43,11 @@ test "it takes a second Q to quit in the middle of a walk" {
   expect player.session.has_quit()
 }
 
-test "Space after a knot starts a new walk on another street" {
+test "Enter after a knot starts a new walk on another street" {
   var player = Player.new(1)
   player.press(" aaaaaaaaa")
   expect player.game.phase() is :knotted
-  player.press(" ")
+  player.press("\r")
   expect player.game.phase() is :walking and player.game.walk.street.seed == 2
   expect player.game.walk.greatest_height() == 9
 }

@@ -31,7 +31,7 @@ test "it's the best walk that's printed, and not the last" {
   Env.arguments = ["--seed", "1"]
   Stdin.after(1s, " ")
   Stdin.after(14s, "a".repeat(20))
-  Stdin.after(15s, " qq")
+  Stdin.after(15s, "\rqq")
   expect main() == 0 and Stdout.out.ends_with("Best walk: 1 block\n")
 }
 

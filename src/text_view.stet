@@ -61,7 +61,7 @@ fn card_lines(game: Game) -> List<Text> {
         "Your best is {game.best()}."
       },
       "",
-      "Space: another walk    Q: quit",
+      "Enter: another walk    Q: quit",
     ]
   }
 }

@@ -145,7 +145,7 @@ test "a knot shows the whole blocks covered, and the best outlasts a worse walk"
   player.press("a".repeat(20))
   player.wait(5)
   expect player.sees("You covered 1 block.") and player.sees("That's your best yet!")
-  player.press(" fffffffff")
+  player.press("\rfffffffff")
   expect player.sees("Bean's leash ran out") and player.sees("You covered 0 blocks.")
   expect player.sees("Your best is 1.")
   expect_true_picture(player.look(), player.game)
@@ -167,7 +167,7 @@ test "the score card stays just as it is, whatever is pressed but Enter" (inputs
   }
 }
 
-type Action = pass(Gap, Way) | space | wait
+type Action = pass(Gap, Way) | space | enter | wait
 
 // Follows every leash through the crossings, as a player would by eye.
 fn slacks_by_name(braid: Braid) -> Map<Text, Int> {
@@ -267,6 +267,7 @@ test "the leash with the least slack is highlighted on every screen" (
     match action {
       :pass(gap, way) => player.press("{keys.pass_key(gap, way)}")
       :space => player.press(" ")
+      :enter => player.press("\r")
       :wait => if player.game.phase() is :walking {
         for _ in 0..25 { player.game.walk.step() }
       }
