@@ -35,6 +35,16 @@ test "it's the best walk that's printed, and not the last" {
   expect main() == 0 and Stdout.out.ends_with("Best walk: 1 block\n")
 }
 
+test "two Qs quit at once, even if the first has to wait to pause" {
+  run_as_written()
+  Env.arguments = ["--seed", "7"]
+  Stdin.after(1s, "   ")
+  Stdin.after(1500ms, "q")
+  Stdin.after(1750ms, "q")
+  expect main() == 0 and Stdout.out.ends_with("Best walk: 0 blocks\n")
+  expect Stdout.out.contains("Stopping")
+}
+
 test "the seed chooses the street" {
   run_as_written()
   (seed, starts_with_shelter) = each(("1", false), ("3", true))
