@@ -8,6 +8,8 @@ pub type Game {
   pub walk: Walk,
   // The most blocks in any earlier walk of this sitting.
   pub readonly earlier_best: Size = 0,
+  // The distance at which this walk last went on from a pause, if it has.
+  pub readonly went_on_at: Size? = none,
   has_started: Bool = false,
   is_paused: Bool = false,
 }
@@ -48,9 +50,11 @@ pub fn Game.go(edit self) {
     identical(@walk, old @walk)
   }
 
+  if @phase() is :paused { @went_on_at = @walk.distance }
   if @walk.is_knotted() {
     @earlier_best = @best()
     @walk = Walk.new(@walk.street.seed +% 1)
+    @went_on_at = none
   }
 
   (@has_started, @is_paused) = (true, false)

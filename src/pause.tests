@@ -1,5 +1,6 @@
 // Checks when a walk pauses, through its screen and keys.
 import ./crossing { Crossing }
+import ./fairness { untangled }
 import ./player { Player, up }
 
 test "tapping pause doesn't hold the street still" {
@@ -49,4 +50,109 @@ test "a knot ends the wait, and the next walk doesn't pause by itself" {
   player.press("\r")
   player.wait(30)
   expect player.game.walk.distance == 30 and not player.sees("Stopping")
+}
+
+type StepCount = Int where 0 <= it <= 25
+type Event = space | enter | escape | q | steps(StepCount) | knot | small_window
+
+// When a walk pauses, as NOTES.md and README.md put it.
+type Model {
+  card: Card = :title,
+  distance: Int = 0,
+  // The steps that are left before a key can pause.
+  owed: Int = 0,
+  has_quit: Bool = false,
+}
+
+type Card = title | nothing | stopping | paused | score
+
+const headings: List<(Card, Text)> = [
+  (:title, "DOG WALKER"),
+  (:stopping, "Stopping"),
+  (:paused, "SIT. STAY."),
+  (:score, "WHAT A KNOT!"),
+]
+
+fn Model.follow(edit self, event: Event) {
+  match (@card, event) {
+    (:title, :space | :enter) | (:score, :enter) => self = Model { card: :nothing }
+    (:paused, :space | :enter) => (@card, @owed) = (:nothing, 20)
+    (:nothing, :space | :escape | :q) => @card = if @owed == 0 { :paused } else { :stopping }
+    (_, :q) => @has_quit = true
+    (:nothing | :stopping, :knot) => @card = :score
+    (:nothing | :stopping, :small_window) => @card = :paused
+    (_, :steps(count)) => for _ in 0..count {
+      if not @card is :nothing | :stopping { return }
+      (@distance, @owed) = (@distance + 1, max(@owed - 1, 0))
+      if @card is :stopping and @owed == 0 { @card = :paused }
+    }
+    else => {}
+  }
+}
+
+fn Player.act(edit self, event: Event) {
+  match event {
+    :space => @press(" ")
+    :enter => @press("\r")
+    :escape => @press("\x1b")
+    :q => @press("q")
+    :knot => @press("a".repeat(20))
+    :small_window => {
+      @resize((60, 20))
+      @resize((80, 24))
+    }
+    :steps(count) => for _ in 0..count {
+      // The dogs are kept from tying a knot of their own.
+      if not @game.walk.is_knotted() { @game.walk = untangled(@game.walk) }
+      @wait(1)
+    }
+  }
+}
+
+// Returns false once the player has quit.
+fn play_both(edit player: Player, edit model: Model, event: Event) -> Bool {
+  player.act(event)
+  model.follow(event)
+  expect player.session.has_quit() == model.has_quit
+  if model.has_quit { return false }
+
+  screen = player.look().text()
+  for (card, heading) in headings { expect screen.contains(heading) == (card == model.card) }
+  expect player.game.walk.distance == model.distance
+  true
+}
+
+test "whatever is pressed, a walk pauses just when the rules say" (events: List<Event>) {
+  set_time_limit(120s)  // It draws a screen at each step.
+  var player = Player.new(7), model = Model {}
+  for event in [Event.space] + events.first_items(30) {
+    if not play_both(edit player, edit model, event) { return }
+  }
+}
+
+test "each kind of pause is followed by 20 steps, whenever the next is asked for" {
+  var player = Player.new(7), model = Model {}
+  pause = each(Event.space, Event.small_window)
+  key = each(Event.space, Event.escape, Event.q)
+  sooner = each(0, 19, 20, 21)
+  for event in [:space, :steps(3), pause, :enter, :steps(sooner), key, :steps(21), :space, key] {
+    expect play_both(edit player, edit model, event)
+  }
+}
+
+test "a small window at the title or at a knot doesn't make a walk's first pause wait" {
+  var player = Player.new(7)
+  player.press(each("", " aaaaaaaaa", "   aaaaaaaaa"))
+  player.act(:small_window)
+  player.press("\r ")
+  expect player.sees("SIT. STAY.")
+}
+
+test "a small window ends the wait, and going on forgets the key that was pressed" {
+  var player = stopping(" ")
+  player.act(:small_window)
+  expect player.sees("SIT. STAY.") and not player.sees("Stopping")
+  player.press(" ")
+  player.wait(30)
+  expect player.game.walk.distance == 35
 }

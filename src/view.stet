@@ -51,6 +51,20 @@ fn show_in_window(edit game: Game, columns: Size, rows: Size) {
     identical(game.walk, old game.walk) and not game.phase() is :walking
   }
 
+  // Going on from a pause is always noted, and the note lasts as long as the walk.
+  claim if not (old game.walk).is_knotted() {
+    has_gone_on = (old game).phase() is :paused and not game.phase() is :paused
+    game.went_on_at == if has_gone_on { some(old game.walk.distance) } else { old game.went_on_at }
+  }
+
+  // From there, it's at least 20 steps to the next pause by a key.
+  claim if columns >= 80
+      and rows >= 24
+      and (old game).phase() is :walking
+      and game.phase() is :paused {
+    if game.went_on_at is some(start) { game.walk.distance >= start + 20 }
+  }
+
   // One beat of the timer is never two steps.
   claim Walk.step.calls.size <= 1
 
