@@ -7,7 +7,6 @@
 - **Why ever come down?** The spec names only things to stride over. Here some things hang overhead too, or the best play would be to stay as tall as possible.
 - **Which leash is highlighted in a tie?** Just one: the one that's uppermost at the hand.
 - **How much time is fair?** Rule 7 is counted in steps. At least 12 clear ones come before each obstacle, and the legs need 4. From block 40 that's about a third of a second, and a taxi stand after a double-decker takes three keys in that time, as in block 45 of seed 178. The clear stretch could grow with the pace instead.
-- **May a pause be used to think?** Here it leaves the braid in view, and going on starts the step's time afresh. So a player who taps Space, a key and Space within one step's time can undo any tangle without moving. A pause could hide the braid instead, or be rationed.
 - **Should the player be eased back in?** Here the walk goes on at once after Ctrl-Z and `fg`. And a Space that comes just too late to pause starts the next walk, before the knot's score can be read. Each could wait for another key.
 
 ## Rules that must always hold
@@ -20,6 +19,7 @@
 7. The street is fair: every obstacle can be passed at some height, and there's time to get there from the last one.
 8. While a tag says ok, untangling never takes me to a height that bumps its obstacle.
 9. My score card stays until I press Enter or quit.
+10. Between going on from a pause and the next pause by Space, Esc or Q, I walk at least 20 steps.
 
 ## Other rules that a player would notice
 - The legs remember the height that was asked for. If the leashes hold them down, they spring back up as slack returns. Down always counts from where they would stop.
@@ -30,6 +30,8 @@
 - Only the nearest smell is chased. Its dog changes one lane at a time, going over or under by chance.
 - A block is 120 steps. A step takes 100 ms at first, and 30 ms from block 40. Smells go from 4 a block to 15, and harder obstacles join in up to block 6. Every other block ends at a bus shelter.
 - For the first three blocks, a crossing that can be undone has its key beside it.
-- Legs and leashes can't be moved during a pause. Esc pauses too, Enter goes on too, and Caps Lock makes no difference.
+- Legs and leashes can't be moved during a pause, but the braid stays in view. Esc pauses too, Enter goes on too, and Caps Lock makes no difference.
+- While the screen says "Stopping", legs and leashes still work, Space, Esc and Enter change nothing, and Q quits, whichever key asked for the pause. A knot, or a pause for another reason, ends the wait.
+- The 20 steps count from going on after any pause. A walk's first pause never waits.
 - A window under 80 by 24 pauses the walk at once. Until it's large again, the keys can only quit.
 - Each new walk uses the next seed. The best score lasts for the sitting and is printed at the end, and nothing is saved.

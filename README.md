@@ -23,6 +23,8 @@ The ◄ beside the ruler marks the height that you asked for, which your legs sp
 | Enter | Start another walk after a knot |
 | Q | Pause, and then quit |
 
+Pauses are 20 steps apart. If you ask for one sooner, the screen says "Stopping", and the walk pauses just after the 20th step.
+
 The stroke in the middle of a crossing is the leash that's on top. Find the same stroke at the left of that row, and press its key. Here S undoes the first crossing, and then Z undoes the second:
 
      Pip   8 ││┃│╰──────╲ ╱━━━━━

@@ -24,8 +24,10 @@ pub fn handle_keys(edit game: Game) {
     steer(edit game.walk)
 
     // Q is next to A, so a slip of the finger only pauses.
-    if ui.is_pressed(:char(' ')) or ui.is_pressed(:escape) or is_letter_pressed('Q') {
-      game.pause()
+    if game.is_stopping() {
+      handle_quit_key()
+    } else if ui.is_pressed(:char(' ')) or ui.is_pressed(:escape) or is_letter_pressed('Q') {
+      game.ask_to_pause()
     }
   } else {
     // At a knot, a Space may be one that came too late to pause.

@@ -17,7 +17,10 @@ test "tapping pause doesn't hold the street still" {
   expect player.sees("SIT. STAY.") and not player.sees("Stopping")
   player.wait(5)
   expect player.game.walk.distance == 20
-  expect player.game.walk.braid.crossings == List.filled(7, Crossing { gap: 0, way: :under })
+
+  // Seven are left between Pip and Otis, and two other dogs have crossed on the way.
+  expect player.game.walk.braid.crossings
+    == List.filled(7, Crossing { gap: 0, way: :under }) + [Crossing { gap: 2, way: :under }]
 }
 
 // This player has paused, gone on, and pressed this key five steps later.

@@ -8,6 +8,7 @@ const bar: Color = 232
 const card: Color = 237
 const plain = Ink { color: 252 }
 const strong = Ink { color: 231, bold: true }
+const heading = Ink { color: 221, bold: true }
 
 pub fn score_bar(game: Game, columns: Size) -> Canvas {
   var canvas = Canvas.new(columns, 1, bar)
@@ -74,14 +75,16 @@ pub fn draw_card(edit street: Canvas, game: Game) {
   top = (street.rows - lines.size) / 2
   street.fill(middle - widest / 2 - 2, top - 1, widest + 4, lines.size + 2, card)
   for index, line in lines {
-    ink = if index == 0 {
-      Ink { color: 221, bold: true }
-    } else if index == lines.size - 1 {
-      strong
-    } else {
-      plain
-    }
+    ink = if index == 0 { heading } else if index == lines.size - 1 { strong } else { plain }
 
     street.write(middle - line.char_count() / 2, top + index, line, ink)
   }
+}
+
+// The walk is still going, so this stays above the tags, and leaves the top row for a bump.
+pub fn draw_stopping(edit street: Canvas) {
+  street.write(handle_column(0) + 3, 1, " Stopping    Q: quit ", Ink {
+    ..heading,
+    background: card,
+  })
 }

@@ -65,6 +65,9 @@ fn show_in_window(edit game: Game, columns: Size, rows: Size) {
     if game.went_on_at is some(start) { game.walk.distance >= start + 20 }
   }
 
+  // A pause that has to wait isn't forgotten.
+  claim if (old game).is_stopping() and game.phase() is :walking { game.is_stopping() }
+
   // One beat of the timer is never two steps.
   claim Walk.step.calls.size <= 1
 
@@ -92,6 +95,7 @@ fn draw(edit frame: Frame, game: Game) {
   street_rows = frame.rows - leash_view.rows - 2
   var street = street_view.paint(game.walk, frame.columns, street_rows)
   text_view.draw_card(edit street, game)
+  if game.is_stopping() { text_view.draw_stopping(edit street) }
 
   text_view.score_bar(game, frame.columns).show(edit frame, 0)
   street.show(edit frame, 1)
