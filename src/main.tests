@@ -66,6 +66,20 @@ test "Ctrl-C isn't a success" {
   expect main() == 130
 }
 
+test "Ctrl-Z gives the terminal back, and the walk returns paused" {
+  run_as_written()
+  Env.arguments = ["--seed", "7"]
+  Stdin.after(1s, "   ")
+  Stdin.after(1550ms, "\x1a")
+  Stdin.after(20s, "\x03")
+  expect main() == 130 and Stdout.out.ends_with("Best walk: 0 blocks\n")
+
+  // This sequence leaves the game's screen for the shell's.
+  output = Stdout.out.utf8_lossy()
+  parts = output.split_text("\x1b[?1049l").list()
+  expect parts.size == 3 and parts[1].contains("SIT. STAY.")
+}
+
 test "the terminal is put back after SIGTERM" {
   run_as_written()  // If the signal were lost, the program would rightly keep running.
   Signals.after(1s, :term)

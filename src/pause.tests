@@ -1,7 +1,7 @@
 // Checks when a walk pauses, through its screen and keys.
 import ./crossing { Crossing }
 import ./fairness { untangled }
-import ./player { Player, up }
+import ./player { Player, ctrl_z, up }
 
 test "tapping pause doesn't hold the street still" {
   var player = Player.new(7)
@@ -158,4 +158,25 @@ test "a small window ends the wait, and going on forgets the key that was presse
   player.press(" ")
   player.wait(30)
   expect player.game.walk.distance == 35
+}
+
+test "Ctrl-Z pauses at once, and nothing moves until Space or Enter" {
+  var player = Player.new(7)
+  player.press("   ")
+  player.wait(5)
+  player.press(ctrl_z)
+  player.wait(30)
+  expect player.sees("SIT. STAY.") and player.game.walk.distance == 5
+  player.press(each(" ", "\r"))
+  player.wait(1)
+  expect player.game.walk.distance == 6
+}
+
+test "the title and the score card are as they were after Ctrl-Z" {
+  var player = Player.new(7)
+  player.press(each("", " aaaaaaaaa"))
+  before = player.look().text()
+  player.press(ctrl_z)
+  player.wait(3)
+  expect player.look().text() == before
 }
