@@ -80,6 +80,16 @@ test "Ctrl-Z gives the terminal back, and the walk returns paused" {
   expect parts.size == 3 and parts[1].contains("SIT. STAY.")
 }
 
+test "the keys and the clock still work after Ctrl-Z" {
+  run_as_written()
+  Env.arguments = ["--seed", "1"]
+  Stdin.after(1s, " ")
+  Stdin.after(2s, "\x1a")
+  Stdin.after(3s, " ")
+  Stdin.after(15s, "qq")
+  expect main() == 0 and Stdout.out.ends_with("Best walk: 1 block\n")
+}
+
 test "the terminal is put back after SIGTERM" {
   run_as_written()  // If the signal were lost, the program would rightly keep running.
   Signals.after(1s, :term)

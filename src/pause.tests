@@ -1,7 +1,7 @@
 // Checks when a walk pauses, through its screen and keys.
 import ./crossing { Crossing }
 import ./fairness { untangled }
-import ./player { Player, ctrl_z, up }
+import ./player { Player, up }
 
 test "tapping pause doesn't hold the street still" {
   var player = Player.new(7)
@@ -56,7 +56,7 @@ test "a knot ends the wait, and the next walk doesn't pause by itself" {
 }
 
 type StepCount = Int where 0 <= it <= 25
-type Event = space | enter | escape | q | steps(StepCount) | knot | small_window
+type Event = space | enter | escape | q | steps(StepCount) | knot | small_window | suspend
 
 // When a walk pauses, as NOTES.md and README.md put it.
 type Model {
@@ -83,7 +83,7 @@ fn Model.follow(edit self, event: Event) {
     (:nothing, :space | :escape | :q) => @card = if @owed == 0 { :paused } else { :stopping }
     (_, :q) => @has_quit = true
     (:nothing | :stopping, :knot) => @card = :score
-    (:nothing | :stopping, :small_window) => @card = :paused
+    (:nothing | :stopping, :small_window | :suspend) => @card = :paused
     (_, :steps(count)) => for _ in 0..count {
       if not @card is :nothing | :stopping { return }
       (@distance, @owed) = (@distance + 1, max(@owed - 1, 0))
@@ -100,6 +100,7 @@ fn Player.act(edit self, event: Event) {
     :escape => @press("\x1b")
     :q => @press("q")
     :knot => @press("a".repeat(20))
+    :suspend => @suspend()
     :small_window => {
       @resize((60, 20))
       @resize((80, 24))
@@ -135,7 +136,7 @@ test "whatever is pressed, a walk pauses just when the rules say" (events: List<
 
 test "each kind of pause is followed by 20 steps, whenever the next is asked for" {
   var player = Player.new(7), model = Model {}
-  pause = each(Event.space, Event.small_window)
+  pause = each(Event.space, Event.small_window, Event.suspend)
   key = each(Event.space, Event.escape, Event.q)
   sooner = each(0, 19, 20, 21)
   for event in [:space, :steps(3), pause, :enter, :steps(sooner), key, :steps(21), :space, key] {
@@ -143,17 +144,17 @@ test "each kind of pause is followed by 20 steps, whenever the next is asked for
   }
 }
 
-test "a small window at the title or at a knot doesn't make a walk's first pause wait" {
+test "time away at the title or at a knot doesn't make a walk's first pause wait" {
   var player = Player.new(7)
   player.press(each("", " aaaaaaaaa", "   aaaaaaaaa"))
-  player.act(:small_window)
+  player.act(each(Event.small_window, Event.suspend))
   player.press("\r ")
   expect player.sees("SIT. STAY.")
 }
 
-test "a small window ends the wait, and going on forgets the key that was pressed" {
+test "a small window or Ctrl-Z ends the wait, and going on forgets the key that was pressed" {
   var player = stopping(" ")
-  player.act(:small_window)
+  player.act(each(Event.small_window, Event.suspend))
   expect player.sees("SIT. STAY.") and not player.sees("Stopping")
   player.press(" ")
   player.wait(30)
@@ -164,7 +165,7 @@ test "Ctrl-Z pauses at once, and nothing moves until Space or Enter" {
   var player = Player.new(7)
   player.press("   ")
   player.wait(5)
-  player.press(ctrl_z)
+  player.suspend()
   player.wait(30)
   expect player.sees("SIT. STAY.") and player.game.walk.distance == 5
   player.press(each(" ", "\r"))
@@ -176,7 +177,7 @@ test "the title and the score card are as they were after Ctrl-Z" {
   var player = Player.new(7)
   player.press(each("", " aaaaaaaaa"))
   before = player.look().text()
-  player.press(ctrl_z)
+  player.suspend()
   player.wait(3)
   expect player.look().text() == before
 }

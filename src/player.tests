@@ -29,6 +29,14 @@ pub fn Player.resize(edit self, size: (Int, Int)) {
   _ = @look()
 }
 
+// Ctrl-Z, and then fg. A suspended Session takes no more keys, so a new one takes its place.
+pub fn Player.suspend(edit self) {
+  @session.send_keys("\x1a")
+  frame = @look()
+  @session = ui.Session.new((frame.columns, frame.rows))
+  _ = @look()
+}
+
 pub fn Player.wait(edit self, steps: Int) {
   for _ in 0..steps { @let_pass(@game.walk.pace()) }
 }
@@ -48,6 +56,7 @@ pub type Input =
   | space
   | enter
   | escape
+  | suspend
   | wait(u8)
 
 pub fn Player.give(edit self, input: Input) {
@@ -60,6 +69,7 @@ pub fn Player.give(edit self, input: Input) {
     :space => @press(" ")
     :enter => @press("\r")
     :escape => @press("\x1b")
+    :suspend => @suspend()
     :wait(ms) => @let_pass(Duration.from_ms(ms))
   }
 }
@@ -68,4 +78,3 @@ pub const up = "\x1b[A"
 pub const down = "\x1b[B"
 pub const right = "\x1b[C"
 pub const left = "\x1b[D"
-pub const ctrl_z = "\x1a"
