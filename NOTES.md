@@ -7,7 +7,6 @@
 - **Why ever come down?** The spec names only things to stride over. Here some things hang overhead too, or the best play would be to stay as tall as possible.
 - **Which leash is highlighted in a tie?** Just one: the one that's uppermost at the hand.
 - **How much time is fair?** Rule 7 is counted in steps. At least 12 clear ones come before each obstacle, and the legs need 4. From block 40 that's about a third of a second, and a taxi stand after a double-decker takes three keys in that time, as in block 45 of seed 178. The clear stretch could grow with the pace instead.
-- **Should the player be eased back in?** Here the walk goes on at once after Ctrl-Z and `fg`. And a Space that comes just too late to pause starts the next walk, before the knot's score can be read. Each could wait for another key.
 
 ## Rules that must always hold
 1. Every crossing is kept, in order, until it cancels. It cancels only against its opposite, with no blocking crossing between them, and then it always does.
@@ -34,4 +33,5 @@
 - While the screen says "Stopping", legs and leashes still work, Space, Esc and Enter change nothing, and Q quits, whichever key asked for the pause. A knot, or a pause for another reason, ends the wait.
 - The 20 steps count from going on after any pause. A walk's first pause never waits.
 - A window under 80 by 24 pauses the walk at once. Until it's large again, the keys can only quit.
+- Ctrl-Z pauses the walk at once too, so it comes back paused after `fg`.
 - Each new walk uses the next seed. The best score lasts for the sitting and is printed at the end, and nothing is saved.

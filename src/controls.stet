@@ -41,6 +41,18 @@ pub fn handle_quit_key() {
   if is_letter_pressed('Q') { ui.quit() }
 }
 
+// Whether Ctrl-Z was pressed. The key is passed on, since `ui.run` only suspends the program if no
+// handler takes it.
+pub fn is_suspending() -> Bool {
+  var is_pressed = false
+  ui.intercept_keys(event => {
+    if event is :key(:char('z'), :ctrl) { is_pressed = true }
+    false
+  })
+
+  is_pressed
+}
+
 fn steer(edit walk: Walk) {
   if ui.is_pressed(:up) { walk.reach_higher() }
   if ui.is_pressed(:down) { walk.reach_lower() }

@@ -51,15 +51,21 @@ fn show_in_window(edit game: Game, columns: Size, rows: Size) {
     identical(game.walk, old game.walk) and not game.phase() is :walking
   }
 
+  // So does one that's suspended.
+  claim if controls.is_suspending returned true {
+    identical(game.walk, old game.walk) and not game.phase() is :walking
+  }
+
   // Going on from a pause is always noted, and the note lasts as long as the walk.
   claim if not (old game.walk).is_knotted() {
     has_gone_on = (old game).phase() is :paused and not game.phase() is :paused
     game.went_on_at == if has_gone_on { some(old game.walk.distance) } else { old game.went_on_at }
   }
 
-  // From there, it's at least 20 steps to the next pause by a key.
+  // From there, it's at least 20 steps to the next pause by a key other than Ctrl-Z.
   claim if columns >= 80
       and rows >= 24
+      and not (controls.is_suspending returned true)
       and (old game).phase() is :walking
       and game.phase() is :paused {
     if game.went_on_at is some(start) { game.walk.distance >= start + 20 }
@@ -76,7 +82,7 @@ fn show_in_window(edit game: Game, columns: Size, rows: Size) {
     return
   }
 
-  controls.handle_keys(edit game)
+  if controls.is_suspending() { game.pause() } else { controls.handle_keys(edit game) }
   if game.phase() is :walking and ui.every("step", game.walk.pace()) { game.walk.step() }
   ui.canvas((edit frame) => draw(edit frame, game))
 }
