@@ -43,6 +43,20 @@ pub fn Screen.marked_heights(self) -> List<Int> {
   List.filled_by(9, index => index + 1).filter(level => @glyph(1, @curb_row() - level) == '◄')
 }
 
+// Whether all of a walker of this height shows, from the hat to both shoes.
+pub fn Screen.has_whole_walker(self, height: Int) -> Bool {
+  legs = List.filled_by(
+    height,
+    index => @street_line(index + 1)
+      .char_list()[2..9]
+      .count(glyph => glyph is '▙' | '│' | '┃' | '║' or glyph == falling or glyph == rising),
+  )
+  @street_line(height + 3).contains("▄███▄")
+    and @street_line(height + 2).contains("(•‿•)")
+    and @street_line(height + 1).contains("▐███▙▄▄▄▄▄▄")
+    and legs.all(count => count == 2)
+}
+
 // `hint` is what's just to the right of the crossing.
 pub data SeenCrossing { crossing: Crossing, column: Int, hint: Char }
 

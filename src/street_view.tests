@@ -129,3 +129,18 @@ test "a tag says untangle even if the height that was asked for would get by" {
   player.wait(10)
   expect player.sees("6+ untangle!")
 }
+
+test "the tree's tag, the walker and the leashes are whole until the tree is past" {
+  var player = Player.new(tree_first)
+  tree = first_obstacle(player.game.walk)
+  player.press(" ")
+  while player.game.walk.distance < tree.end() {
+    screen = Screen.new(player.look())
+    expect screen.street_line(5).contains(" 1-3 ok ")
+    expect screen.has_whole_walker(1)
+    for lane in 0..5 { expect screen.leash(lane).drop == 1 }
+    player.wait(1)
+  }
+
+  expect not player.sees("1-3")
+}
