@@ -43,6 +43,24 @@ pub fn Screen.marked_heights(self) -> List<Int> {
   List.filled_by(9, index => index + 1).filter(level => @glyph(1, @curb_row() - level) == '◄')
 }
 
+pub data SeenTag { text: Text, column: Int }
+
+// What shows of the obstacles' tags, from left to right. Only they are written in black.
+pub fn Screen.tags(self) -> List<SeenTag> {
+  var tags = List<SeenTag>()
+  for row in @rows[1..@curb_row()] {
+    var is_in_tag = false
+    for column, cell in row {
+      is_black = cell.style.color == :numbered(16)
+      if is_black and not is_in_tag { tags.push(SeenTag { text: "", column }) }
+      if is_black { tags[tags.size - 1].text.push_char(cell.glyph) }
+      is_in_tag = is_black
+    }
+  }
+
+  tags.sorted_by(tag => tag.column)
+}
+
 // Whether all of a walker of this height shows, from the hat to both shoes.
 pub fn Screen.has_whole_walker(self, height: Int) -> Bool {
   legs = List.filled_by(
@@ -52,7 +70,7 @@ pub fn Screen.has_whole_walker(self, height: Int) -> Bool {
       .count(glyph => glyph is '▙' | '│' | '┃' | '║' or glyph == falling or glyph == rising),
   )
   @street_line(height + 3).contains("▄███▄")
-    and @street_line(height + 2).contains("(•‿•)")
+    and ["(•‿•)", "(°o°)"].any(face => @street_line(height + 2).contains(face))
     and @street_line(height + 1).contains("▐███▙▄▄▄▄▄▄")
     and legs.all(count => count == 2)
 }

@@ -1,4 +1,5 @@
 import extra/tui { Frame }
+import ./fairness { perfect_walk, untangled }
 import ./onlooker { Screen }
 import ./player { Player, down, right }
 import ./walk { Height }
@@ -51,14 +52,12 @@ fn alone(draw: fn(edit Canvas)) -> List<Text> {
   frame.runs().map(runs => runs.map(run => run.text).join(""))
 }
 
-test "a tag gives just the heights that get by, and the way to one of them" {
-  (kind, height, limit, asked) = (each(Kind.all), each(1..=9), each(1..=9), each(1..=9))
-  var walk = standing_at(height, limit)
-  walk.reach_for(asked)
+// What the tag of this kind of obstacle should say.
+fn true_tag(walk: Walk, kind: Kind) -> Text {
   good = List.filled_by(9, index => index + 1).filter(level => kind.lets_by(level))
   heights = if good.has(9) { "{good[0]}+" } else { "{good[0]}-{good[good.size - 1]}" }
-  wrong = [asked, walk.height].filter(level => not good.has(level))
-  mark = if good.all(level => level > limit) {
+  wrong = [Int(walk.wanted_height), walk.height].filter(level => not good.has(level))
+  mark = if good.all(level => level > walk.greatest_height()) {
     "untangle!"
   } else if wrong.is_empty() {
     "ok"
@@ -68,8 +67,15 @@ test "a tag gives just the heights that get by, and the way to one of them" {
     "↓"
   }
 
+  " {heights} {mark} "
+}
+
+test "a tag gives just the heights that get by, and the way to one of them" {
+  kind = each(Kind.all)
+  var walk = standing_at(each(1..=9), each(1..=9))
+  walk.reach_for(each(1..=9))
   rows = alone((edit canvas) => draw_obstacle(edit canvas, walk, Obstacle { kind, start: 30 }))
-  expect rows.any(row => "{row} ".contains(" {heights} {mark} "))
+  expect rows.any(row => "{row} ".contains(true_tag(walk, kind)))
 }
 
 test "the height that was asked for is marked, wherever the legs and the limit are" {
@@ -143,4 +149,72 @@ test "the tree's tag, the walker and the leashes are whole until the tree is pas
   }
 
   expect not player.sees("1-3")
+}
+
+// Checks the tags from left to right against the obstacles that aren't past, nearest first.
+fn expect_whole_tags(screen: Screen, walk: Walk) {
+  lots = List.filled_by(screen.columns / 40 + 3, index => walk.distance / 40 + index)
+  ahead = lots
+    .filter_map(lot => walk.street.obstacle_on(lot))
+    .filter(obstacle => walk.distance < obstacle.start + obstacle.kind.width)
+  tags = screen.tags()
+  expect not tags.is_empty() or ahead[0].start - walk.distance > screen.columns - 20
+  for index, tag in tags {
+    expected = true_tag(walk, ahead[index].kind)
+    is_scrolling_in = tag.column + tag.text.char_count() == screen.columns
+    expect tag.text == expected or (is_scrolling_in and expected.starts_with(tag.text))
+
+    // The walker and the leashes are to the left of this.
+    expect tag.column >= 14
+  }
+}
+
+type Lot = Int where 0 <= it < 30
+
+// From these, a bump and a swerve together can't tie a knot.
+type Limit = Int where 5 <= it <= 9
+
+// The player asks for a height, and has the leashes allow no more than `limit`.
+data Stance { asked: Height, limit: Limit }
+
+fn take_up(edit walk: Walk, stance: Stance) {
+  walk = untangled(walk)
+  walk.reach_for(stance.asked)
+  for _ in stance.limit..9 { walk.pass(0, :over) }
+}
+
+test "every tag is whole and true until its obstacle is past, and hides no leash" (
+  seed: Int,
+  lot: Lot,
+  first: Stance,
+  second: Stance,
+) {
+  set_time_limit(120s)  // It draws a screen at each step.
+  var player = Player.new(seed, if seed % 4 == 0 { (131, 30) } else { (80, 24) })
+  player.game.walk = perfect_walk(seed, 40 * lot)
+
+  // For the first 20 steps, the screen says "Stopping" too.
+  player.press("    ")
+  for step in 0..45 {
+    if player.game.phase() is :paused { player.press(" ") }
+    take_up(edit player.game.walk, if step % 10 < 5 { first } else { second })
+    screen = Screen.new(player.look())
+    expect_whole_tags(screen, player.game.walk)
+    for lane in 0..5 { expect screen.leash(lane).drop == player.game.walk.height }
+    player.game.walk.step()
+  }
+}
+
+test "a tag that has just come into view stays whole when it grows" {
+  var player = Player.new(each(0..40))
+  kind = first_obstacle(player.game.walk).kind
+  player.press(" ")
+  while not Screen.new(player.look())
+      .tags()
+      .any(tag => tag.text == true_tag(player.game.walk, kind)) {
+    player.wait(1)
+  }
+
+  player.press("aaaaaaaa")
+  expect Screen.new(player.look()).tags()[0].text == true_tag(player.game.walk, kind)
 }
