@@ -23,6 +23,7 @@
 ## Other rules that a player would notice
 - The legs remember the height that was asked for. If the leashes hold them down, they spring back up as slack returns. Down always counts from where they would stop.
 - A tag says "untangle!" if the limit is too low for its obstacle. Otherwise its arrow corrects the height that was asked for, or if that gets by, the present height.
+- Once a tag has scrolled into view, it stays whole until the walker is past its obstacle's last column. It stops beside the leashes, and the next tag waits to its right.
 - A crossing that lowers the limit pulls the walker down at once, even on top of an obstacle.
 - An obstacle is bumped at most once. A bump's crossings never cancel one that's there, and they stop at a knot.
 - A wrong pass adds a crossing, and can tie the knot.

@@ -16,6 +16,8 @@ const building_width = 14
 const body_rows = 3
 const walker_column = 5
 
+const shortest_tag = " 2+ ↑ ".char_count()
+
 fn row_of(canvas: Canvas, level: Int) -> Int { canvas.rows - level }
 
 pub fn paint(walk: Walk, columns: Size, rows: Size) -> Canvas {
@@ -23,18 +25,29 @@ pub fn paint(walk: Walk, columns: Size, rows: Size) -> Canvas {
   draw_skyline(edit canvas, walk)
   draw_limit(edit canvas, walk)
 
-  // One leg passes behind an obstacle and the other in front, so that the walker straddles it.
+  // One leg passes behind an obstacle and the other in front, so that the walker straddles it. Both
+  // pass in front of a trunk.
+  obstacles = obstacles_in_view(walk, columns)
+  for obstacle in obstacles { draw_overhead(edit canvas, walk, obstacle) }
   draw_leg(edit canvas, walk, -1)
-  for lot in max(walk.distance - walker_column, 0) / lot_length
-      ..=(walk.distance + columns) / lot_length {
-    if walk.street.obstacle_on(lot) is some(obstacle) { draw_obstacle(edit canvas, walk, obstacle) }
-  }
-
+  for obstacle in obstacles { draw_standing(edit canvas, walk, obstacle) }
   draw_leg(edit canvas, walk, 1)
   draw_body(edit canvas, walk)
   draw_ruler(edit canvas, walk)
   draw_bump(edit canvas, walk)
+  if not walk.is_knotted() { draw_tags(edit canvas, walk, obstacles) }
   canvas
+}
+
+// Nearest first.
+fn obstacles_in_view(walk: Walk, columns: Size) -> List<Obstacle> {
+  var found = List<Obstacle>()
+  for lot in max(walk.distance - walker_column, 0) / lot_length
+      ..=(walk.distance + columns) / lot_length {
+    if walk.street.obstacle_on(lot) is some(obstacle) { found.push(obstacle) }
+  }
+
+  found
 }
 
 // The buildings are far off, so they go by slowly. They're only background colors, which keeps
@@ -103,8 +116,21 @@ pub fn advice(walk: Walk, kind: Kind) -> Advice {
   :stay
 }
 
-// The tag gives the heights that get by. It goes over the obstacle, or under it if it hangs.
-fn draw_tag(edit canvas: Canvas, walk: Walk, kind: Kind, middle: Int) {
+// A tag stays until its obstacle is past. The tags line up beside the leashes, nearest first, so
+// that none covers another.
+fn draw_tags(edit canvas: Canvas, walk: Walk, obstacles: [Obstacle]) {
+  var free_column = handle_column(0) + 2
+  for obstacle in obstacles {
+    if walk.distance < obstacle.end() {
+      free_column = draw_tag(edit canvas, walk, obstacle, free_column) + 1
+    }
+  }
+}
+
+// The tag gives the heights that get by. It goes over the obstacle, or under it if it hangs, but
+// not to the left of `free_column`. Returns the column after it.
+fn draw_tag(edit canvas: Canvas, walk: Walk, obstacle: Obstacle, free_column: Int) -> Int {
+  kind = obstacle.kind
   heights = if kind.highest == full_slack {
     "{kind.lowest}+"
   } else {
@@ -113,9 +139,17 @@ fn draw_tag(edit canvas: Canvas, walk: Walk, kind: Kind, middle: Int) {
 
   needed = advice(walk, kind)
   text = " {heights} {needed.mark} "
+  width = text.char_count()
+  middle = left_column(walk, obstacle) + kind.width / 2
+  var left = max(middle - width / 2, free_column)
+
+  // A tag that has scrolled into view stays whole if its advice gets longer.
+  if middle + shortest_tag / 2 <= canvas.columns { left = min(left, canvas.columns - width) }
+
   level = if kind.highest == full_slack { kind.lowest + 1 } else { kind.highest + body_rows - 1 }
   ink = Ink { color: 16, background: needed.color, bold: true }
-  canvas.write(middle - text.char_count() / 2, row_of(canvas, level), text, ink)
+  canvas.write(left, row_of(canvas, level), text, ink)
+  left + width
 }
 
 fn draw_bump(edit canvas: Canvas, walk: Walk) {
@@ -125,26 +159,28 @@ fn draw_bump(edit canvas: Canvas, walk: Walk) {
   canvas.write(handle_column(0) + 3, 0, text, Ink { color: 231, background: 160, bold: true })
 }
 
-fn draw_obstacle(edit canvas: Canvas, walk: Walk, obstacle: Obstacle) {
+fn left_column(walk: Walk, obstacle: Obstacle) -> Int {
+  walker_column + obstacle.start - walk.distance
+}
+
+fn draw_overhead(edit canvas: Canvas, walk: Walk, obstacle: Obstacle) {
   kind = obstacle.kind
-  left = walker_column + obstacle.start - walk.distance
+  (picture, support) = obstacle_art.overhead(kind) else return
+  left = left_column(walk, obstacle)
   middle = left + kind.width / 2
-  if obstacle_art.overhead(kind) is some((picture, support)) {
-    headroom = kind.highest + body_rows
-    match support {
-      :trunk => canvas.fill(middle - 1, row_of(canvas, headroom), 2, headroom, 94)
-      :rope => for row in 0..row_of(canvas, headroom + picture.size) {
-        canvas.put(middle, row, '│', Ink { color: 250 })
-      }
+  headroom = kind.highest + body_rows
+  match support {
+    :trunk => canvas.fill(middle - 1, row_of(canvas, headroom), 2, headroom, 94)
+    :rope => for row in 0..row_of(canvas, headroom + picture.size) {
+      canvas.put(middle, row, '│', Ink { color: 250 })
     }
-
-    draw_picture(edit canvas, picture, left, headroom + 1)
   }
 
-  draw_picture(edit canvas, obstacle_art.standing(kind), left, 1)
-  if walk.distance < obstacle.start and not walk.is_knotted() {
-    draw_tag(edit canvas, walk, kind, middle)
-  }
+  draw_picture(edit canvas, picture, left, headroom + 1)
+}
+
+fn draw_standing(edit canvas: Canvas, walk: Walk, obstacle: Obstacle) {
+  draw_picture(edit canvas, obstacle_art.standing(obstacle.kind), left_column(walk, obstacle), 1)
 }
 
 fn draw_picture(edit canvas: Canvas, picture: Picture, left: Int, bottom_level: Int) {

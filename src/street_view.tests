@@ -74,7 +74,7 @@ test "a tag gives just the heights that get by, and the way to one of them" {
   kind = each(Kind.all)
   var walk = standing_at(each(1..=9), each(1..=9))
   walk.reach_for(each(1..=9))
-  rows = alone((edit canvas) => draw_obstacle(edit canvas, walk, Obstacle { kind, start: 30 }))
+  rows = alone((edit canvas) => draw_tags(edit canvas, walk, [Obstacle { kind, start: 30 }]))
   expect rows.any(row => "{row} ".contains(true_tag(walk, kind)))
 }
 
@@ -90,7 +90,11 @@ test "the walker's body is drawn clear of an obstacle at just the heights that g
   kind = each(Kind.all)
   walk = standing_at(each(1..=9), 9)
   underfoot = Obstacle { kind, start: walk.distance }
-  obstacle = alone((edit canvas) => draw_obstacle(edit canvas, walk, underfoot))
+  obstacle = alone((edit canvas) => {
+    draw_overhead(edit canvas, walk, underfoot)
+    draw_standing(edit canvas, walk, underfoot)
+  })
+
   body = alone((edit canvas) => draw_body(edit canvas, walk))
   hat = body.find_where(row => row.contains("▄███▄")) else panic("there's no hat")
   coat = body.find_where(row => row.contains("▐███▙")) else panic("there's no coat")
