@@ -94,6 +94,18 @@ pub fn Screen.crossings(self) -> List<SeenCrossing> {
   seen
 }
 
+// The cells that make a band along this lane: three or more in a row with one background, which
+// isn't the paving's.
+pub fn Screen.band(self, lane: Int) -> List<Cell> {
+  paving = @rows[@curb_row()][0].style.background
+  var band = List<Cell>()
+  for run in @rows[@lane_row(lane)].chunks_by(cell => cell.style.background) {
+    if run.size >= 3 and run[0].style.background != paving { band.extend(run) }
+  }
+
+  band
+}
+
 pub data SeenLeash {
   // Its label's name and slack, and whether that's in reverse video.
   label: Text,

@@ -277,6 +277,23 @@ test "the leash with the least slack is highlighted on every screen" (
   }
 }
 
+test "only the tightest leash has a band along its lane as the first crosswalk goes by" {
+  var player = Player.new(7)
+  player.press(" ")
+  for _ in 0..120 {
+    frame = player.look()
+    expect_true_picture(frame, player.game)
+    screen = Screen.new(frame)
+    for lane in 0..5 {
+      expect screen.band(lane).all(cell => cell.style.background == highlight)
+    }
+
+    player.wait(1)
+  }
+
+  expect player.game.walk.distance >= 107
+}
+
 // Passes at these gaps put every leash in eight crossings, which is the most short of a knot.
 const longest_tangle: List<Gap> = [1, 1, 0, 2, 0, 0, 2, 2, 1, 3, 2, 1, 0, 0, 1, 3, 1, 0, 3, 2]
 
