@@ -1,4 +1,6 @@
 import extra/tui { Frame }
+import ./fairness { perfect_walk }
+import ./onlooker { Screen }
 
 fn lines_of(walk: Walk) -> List<Text> {
   var frame = Frame.new((80, leash_view.rows))
@@ -37,6 +39,20 @@ test "a smell has the color of the dog that wants it" {
     label = runs.first_where(run => run.text.contains(dog.title)) else panic("it has no label")
     expect smell.style.color == label.style.color
   }
+}
+
+test "the paving's marks lie across the lanes, and none is a gray like the highlight" {
+  var canvas = Canvas.new(200, leash_view.rows, paving), frame = Frame.new((200, leash_view.rows))
+  draw_paving(edit canvas, perfect_walk(1, each(0..120)))
+  canvas.show(edit frame, 0)
+  rows = Screen.new(frame).rows.map(row => row.map(cell => cell.style.background))
+  expect rows.all(row => row == rows[0])
+
+  // The grays from 237 up are lighter than the paving, as the highlight is.
+  expect not rows[0].any(color => color is :numbered(237..=255))
+
+  // A crosswalk is in view, as well as the slabs and their joints.
+  expect Set.of(rows[0].map(color => "{color}")).size == 3
 }
 
 // Five leashes with eight crossings each make 20, and the knot is one more.

@@ -253,6 +253,11 @@ fn expect_true_picture(frame: Frame, game: Game) {
   // Nothing else has the highlight.
   lit = screen.rows.sum(row => row.count(cell => cell.style.background == highlight))
   expect lit == leashes[tightest].cells.size
+
+  // Nothing else makes a band along a lane, in any color.
+  for lane in 0..5 {
+    expect screen.band(lane).all(cell => cell.style.background == highlight)
+  }
 }
 
 test "the leash with the least slack is highlighted on every screen" (
@@ -281,13 +286,7 @@ test "only the tightest leash has a band along its lane as the first crosswalk g
   var player = Player.new(7)
   player.press(" ")
   for _ in 0..120 {
-    frame = player.look()
-    expect_true_picture(frame, player.game)
-    screen = Screen.new(frame)
-    for lane in 0..5 {
-      expect screen.band(lane).all(cell => cell.style.background == highlight)
-    }
-
+    expect_true_picture(player.look(), player.game)
     player.wait(1)
   }
 
