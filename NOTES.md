@@ -29,6 +29,7 @@
 - A wrong pass adds a crossing, and can tie the knot.
 - Only the nearest smell is chased. Its dog changes one lane at a time, going over or under by chance.
 - A block is 120 steps. A step takes 100 ms at first, and 30 ms from block 40. Smells go from 4 a block to 15, and harder obstacles join in up to block 6. Every other block ends at a bus shelter.
+- A crosswalk's stripes are yellow and lie across the lanes. Only the tightest leash has a band along its lane.
 - For the first three blocks, a crossing that can be undone has its key beside it.
 - Legs and leashes can't be moved during a pause, but the braid stays in view. Esc pauses too, Enter goes on too, and Caps Lock makes no difference.
 - While the screen says "Stopping", legs and leashes still work, Space, Esc and Enter change nothing, and Q quits, whichever key asked for the pause. A knot, or a pause for another reason, ends the wait.

@@ -12,8 +12,10 @@ const joint: Color = 236
 const slab_length = 12
 const curb: Color = 245
 
-// Each block ends at a crosswalk.
-const stripe: Color = 238
+// Each block ends at a crosswalk. Its stripes are yellow and lie across the lanes, since a gray
+// band along a lane is the highlight.
+const stripe: Color = 58
+const stripe_width = 2
 const crosswalk_length = 8
 
 const dog_width = 7
@@ -54,8 +56,9 @@ pub fn paint(walk: Walk, columns: Size) -> Canvas {
 fn draw_paving(edit canvas: Canvas, walk: Walk) {
   for column in leash_view.handle_column(0) + 1..canvas.columns {
     along = (walk.distance + column) % block_length
-    if along >= block_length - crosswalk_length {
-      for lane in 0..lane_count { canvas.fill(column, lane_row(lane), 1, 1, stripe) }
+    into_crosswalk = along - (block_length - crosswalk_length)
+    if into_crosswalk >= 0 and into_crosswalk % (stripe_width + 1) < stripe_width {
+      canvas.fill(column, 0, 1, canvas.rows, stripe)
     } else if along % slab_length == 0 {
       canvas.fill(column, 0, 1, canvas.rows, joint)
     }

@@ -31,14 +31,22 @@ test "a smell has the color of the dog that wants it" {
   var frame = Frame.new((300, leash_view.rows))
   paint(Walk.new(each(0..5)), 300).show(edit frame, 0)
   runs = frame.runs().flat_map(row => row)
-  smells = runs.filter(run => run.text.contains("≈"))
-  expect smells.size >= 4
-  for smell in smells {
-    dog = Dog.all.first_where(dog => "≈{dog.favorite_smell}".starts_with(smell.text.trim()))
-      else panic("nobody wants it")
-    label = runs.first_where(run => run.text.contains(dog.title)) else panic("it has no label")
-    expect smell.style.color == label.style.color
+
+  // A stripe behind a smell splits its run, so it's read by its cells.
+  var count = 0
+  for row in Screen.new(frame).rows {
+    for column, cell in row {
+      if cell.glyph != '≈' { continue }
+      text = row[column..].map(each => "{each.glyph}").join("")
+      dog = Dog.all.first_where(dog => "≈{dog.favorite_smell}".starts_with(text.cut(' ').0))
+        else panic("nobody wants it")
+      label = runs.first_where(run => run.text.contains(dog.title)) else panic("it has no label")
+      expect cell.style.color == label.style.color
+      count += 1
+    }
   }
+
+  expect count >= 4
 }
 
 test "the paving's marks lie across the lanes, and none is a gray like the highlight" {
