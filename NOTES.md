@@ -1,12 +1,7 @@
 # Notes
 
 ## Open questions about the spec
-- **At which end does the player untangle?** The spec doesn't say. Here the dogs cross the leashes at their end, and the player passes them at the hand. So the oldest crossings come undone first, and a pass never moves a dog.
-- **What blocks a crossing?** Here it's any crossing that shares a lane with it. Crossings of two separate pairs slide past each other. No other braid move is made, so a tangle that only a three-leash slide would undo has to be unpicked one crossing at a time.
-- **What does hitting an obstacle do?** The spec ends a walk only by a knot. Here a bump startles the dogs into more crossings, and the walk goes on.
-- **Why ever come down?** The spec names only things to stride over. Here some things hang overhead too, or the best play would be to stay as tall as possible.
-- **Which leash is highlighted in a tie?** Just one: the one that's uppermost at the hand.
-- **How much time is fair?** Rule 7 is counted in steps. At least 12 clear ones come before each obstacle, and the legs need 4. From block 40 that's about a third of a second, and a taxi stand after a double-decker takes three keys in that time, as in block 45 of seed 178. The clear stretch could grow with the pace instead.
+None.
 
 ## Rules that must always hold
 1. Every crossing is kept, in order, until it cancels. It cancels only against its opposite, with no blocking crossing between them, and then it always does.
@@ -15,20 +10,25 @@
 4. The leash with the least slack is always highlighted.
 5. Any tangle short of a knot can be undone with my keys, and passing leashes never moves a dog.
 6. The walk ends when a leash runs out of slack, and only then. My score is the whole blocks covered by then.
-7. The street is fair: every obstacle can be passed at some height, and there's time to get there from the last one.
+7. The street is fair: every obstacle can be passed at some height, and there's time to get there from the last one. That time is counted in steps, since the speed is meant to end a good player's walk.
 8. While a tag says ok, untangling never takes me to a height that bumps its obstacle.
 9. My score card stays until I press Enter or quit.
 10. Between going on from a pause and the next pause by Space, Esc or Q, I walk at least 20 steps.
 
 ## Other rules that a player would notice
+- The dogs cross the leashes at their end, and the player passes them at the hand, so the oldest crossings come undone first.
+- A crossing is blocked by any that shares a lane with it, and crossings of two separate pairs slide past each other. No other braid move is made, so a tangle that only a three-leash slide would undo has to be unpicked one crossing at a time.
+- In a tie, just one leash is highlighted: the one that's uppermost at the hand.
+- Some obstacles hang overhead, so the walker has to come down too. At least 12 clear steps come before each obstacle, and the legs need 4.
 - The legs remember the height that was asked for. If the leashes hold them down, they spring back up as slack returns. Down always counts from where they would stop.
 - A tag says "untangle!" if the limit is too low for its obstacle. Otherwise its arrow corrects the height that was asked for, or if that gets by, the present height.
 - Once a tag has scrolled into view, it stays whole until the walker is past its obstacle's last column. It stops beside the leashes, and the next tag waits to its right.
 - A crossing that lowers the limit pulls the walker down at once, even on top of an obstacle.
-- An obstacle is bumped at most once. A bump's crossings never cancel one that's there, and they stop at a knot.
+- A bump startles the dogs into more crossings, and the walk goes on. An obstacle is bumped at most once. A bump's crossings never cancel one that's there, and they stop at a knot.
 - A wrong pass adds a crossing, and can tie the knot.
 - Only the nearest smell is chased. Its dog changes one lane at a time, going over or under by chance.
 - A block is 120 steps. A step takes 100 ms at first, and 30 ms from block 40. Smells go from 4 a block to 15, and harder obstacles join in up to block 6. Every other block ends at a bus shelter.
+- A flood of hundreds of keys a second may slow the steps.
 - A crosswalk's stripes are yellow and lie across the lanes. Only the tightest leash has a band along its lane.
 - For the first three blocks, a crossing that can be undone has its key beside it.
 - Legs and leashes can't be moved during a pause, but the braid stays in view. Esc pauses too, Enter goes on too, and Caps Lock makes no difference.
