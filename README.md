@@ -51,12 +51,18 @@ These hold on every street and for every tangle.
 **Height**
 - The leash that's picked as the tightest has the least slack, and the walker is never taller than that.
 - At each step the legs move two rows toward the height that you want, unless they get there or that leash holds them back. So four steps are enough to get as tall as it has allowed during them.
+- Once the advice for an obstacle is ok, no passes or steps take the walker to a height that bumps it, unless you ask for another height or new crossings pull the limit below what it needs. That its tag shows this advice, and which way the arrows point, is only tested.
 
 **The end and the score**
 - The walk goes on until a leash has no slack. After that, no step or pass changes it, and the next walk has the next seed.
 - The score is the whole blocks of 120 steps. No key changes it or starts another walk before the knot, and the best score never falls. Nothing moves during a pause.
 - The time that's set for a step is 100 ms at first and 30 ms from block 40, and never grows. A step is only taken at a beat of that timer, and only one.
-- Only Space or Enter starts a walk or ends a pause. While the game is told that its window is under 80 by 24, the walk is stopped, and no key changes it.
+- After a knot, the walk and its score stay as they are until Enter is pressed.
+
+**Pauses**
+- Only Space or Enter starts a walk or ends a pause. While the game is told that its window is under 80 by 24, the walk is stopped, and no key changes it. When it's told of Ctrl-Z, it stops the walk just as it was.
+- Apart from those two, no pause comes within 20 steps of going on from the last one.
+- A pause that's been asked for isn't forgotten while the walk goes on, and doesn't wait past the 20th step. A walk's first pause never waits.
 
 **A fair street**
 - Every obstacle has a height that gets by it. A walker of any height who sets off for that one once the last obstacle is behind them gets by, as long as the leashes keep one slack to spare.
@@ -65,11 +71,11 @@ These hold on every street and for every tangle.
 The proofs stop at the game's state, and cover the calls that return. Indexes and arithmetic that aren't proved safe are checked as the game runs.
 
 ## What's only tested
-- **The screen.** The tests read whole screens as a player would. They compare the drawn crossings with the braid, at every length and while one slides, and follow each leash from the hand to its dog, checking its color, its label and the highlight. They also check the hints, the key instructions, the top bar, the height limit, the smells' lanes and colors, where an obstacle is drawn, and that its tag and picture show the heights that get by. The skyline and the paving aren't checked.
-- **The keys and the clock.** Which key does what, that steps are really taken at their times, and that a resize reaches the game.
+- **The screen.** The tests read whole screens as a player would. They compare the drawn crossings with the braid, at every length and while one slides, and follow each leash from the hand to its dog, checking its color, its label and the highlight. They also check the hints, the key instructions, the top bar, the height limit, the ruler's mark, the smells' lanes and colors, where an obstacle is drawn, and that its tag and picture show the heights that get by. They check that a tag stays whole until its obstacle is past, and that nothing but the highlight makes a band along a lane. The skyline isn't checked.
+- **The keys and the clock.** Which key does what, that steps are really taken at their times, and that a resize or Ctrl-Z reaches the game. The pauses and their cards are compared with a small model of the rules.
 - **What's left to chance.** Which obstacles and smells turn up, which way a dog goes, and where startled dogs cross. The least height that each obstacle needs is checked against its picture.
 - **The difficulty,** with simulated players of different speeds.
-- **The program itself:** `--seed`, the best score that's printed, and putting the terminal back. test/run.stet plays a short walk on the built program.
+- **The program itself:** `--seed`, the best score that's printed, suspending at Ctrl-Z, and putting the terminal back. test/run.stet plays a short walk on the built program.
 
 ## The code
 | In src/ | What it has |

@@ -23,7 +23,7 @@ pub fn handle_keys(edit game: Game) {
   if game.phase() is :walking {
     steer(edit game.walk)
 
-    // Q is next to A, so a slip of the finger only pauses.
+    // Q is next to A, so it only quits once a pause has been asked for.
     if game.is_stopping() {
       handle_quit_key()
     } else if ui.is_pressed(:char(' ')) or ui.is_pressed(:escape) or is_letter_pressed('Q') {
