@@ -19,7 +19,11 @@ pub type Game {
   wants_pause: Bool = false,
 }
 
-pub fn Game.new(seed: Int) -> Game { Game { walk: Walk.new(seed) } }
+pub fn Game.new(seed: Int) -> Game {
+  claim result.went_on_at is none
+
+  Game { walk: Walk.new(seed) }
+}
 
 pub fn Game.phase(self) -> Phase {
   claim (result is :knotted) == (least_slack_of(@walk.braid.crossings) == 0)
