@@ -14,6 +14,9 @@ None.
 8. While a tag says ok, untangling never takes me to a height that bumps its obstacle.
 9. My score card stays until I press Enter or quit.
 10. Between going on from a pause and the next pause by Space, Esc or Q, I walk at least 20 steps.
+11. Dogs at heel never tighten a leash, unless I bump something.
+12. My pouch holds exactly the treat that I started with, plus those caught, less those given, and never more than three.
+13. A walk in which I never press T goes just as it did before there were treats, crossing for crossing.
 
 ## Other rules that a player would notice
 - The dogs cross the leashes at their end, and the player passes them at the hand, so the oldest crossings come undone first.
@@ -26,13 +29,21 @@ None.
 - A crossing that lowers the limit pulls the walker down at once, even on top of an obstacle.
 - A bump startles the dogs into more crossings, and the walk goes on. An obstacle is bumped at most once. A bump's crossings never cancel one that's there, and they stop at a knot.
 - A wrong pass adds a crossing, and can tie the knot.
-- Only the nearest smell is chased. Its dog changes one lane at a time, going over or under by chance.
+- Only the nearest smell is chased, and none while the dogs are at heel. Its dog changes one lane at a time from wherever it is, going over or under by chance.
+- Each walk starts with one treat, and none is carried to the next.
+- A treat hangs at step 46 of every block, on a row from 5 to 9. The first block's is on row 6, and the others follow from the seed.
+- It's caught if it's 1 to 3 rows above the walker's height when that step is over, and it then leaves the street. One that's missed, or that there's no room for, floats past.
+- T puts the dogs at heel for the next 18 steps, even with no crossings. It does nothing if the pouch is empty, they're at heel already, or legs and leashes can't be moved.
+- At heel, at every third step of the walk, the two dogs in the crossing nearest their end step back across each other. The legs take up that slack from the next step.
+- A bump comes after any stepping back on its step. A bump or a knot ends the heel, and the treat isn't given back. A pause holds the count.
+- The screen always shows the pouch, and at heel the steps that are left. A hanging treat never hides a tag or a leash.
+- A player who uses treats well gets further than one who doesn't, and five keys a second still end in a knot.
 - A block is 120 steps. A step takes 100 ms at first, and 30 ms from block 40. Smells go from 4 a block to 15, and harder obstacles join in up to block 6. Every other block ends at a bus shelter.
 - A flood of hundreds of keys a second may slow the steps.
 - A crosswalk's stripes are yellow and lie across the lanes. Only the tightest leash has a band along its lane.
 - For the first three blocks, a crossing that can be undone has its key beside it.
 - Legs and leashes can't be moved during a pause, but the braid stays in view. Esc pauses too, Enter goes on too, and Caps Lock makes no difference.
-- While the screen says "Stopping", legs and leashes still work, Space, Esc and Enter change nothing, and Q quits, whichever key asked for the pause. A knot, or a pause for another reason, ends the wait.
+- While the screen says "Stopping", legs, leashes and T still work, Space, Esc and Enter change nothing, and Q quits, whichever key asked for the pause. A knot, or a pause for another reason, ends the wait.
 - The 20 steps count from going on after any pause. A walk's first pause never waits.
 - A window under 80 by 24 pauses the walk at once. Until it's large again, the keys can only quit.
 - Ctrl-Z pauses the walk at once too, so it comes back paused after `fg`.
