@@ -1,4 +1,4 @@
-// Draws the sidewalk from above: the paving, the smells, the leashes and the dogs.
+// Draws the sidewalk from above: the paving, the smells, the leashes, the dogs and the pouch.
 import ./braid { Handle }
 import ./canvas { Canvas, Color, Ink }
 import ./crossing { lane_count }
@@ -44,6 +44,7 @@ fn dog_column(columns: Size) -> Int { 19 + columns / 2 }
 pub fn paint(walk: Walk, columns: Size) -> Canvas {
   var canvas = Canvas.new(columns, leash_view.rows, paving)
   draw_paving(edit canvas, walk)
+  draw_pouch(edit canvas, walk)
   draw_smells(edit canvas, walk)
   leash_view.draw_labels(edit canvas, walk.braid)
   crossings = crossing_columns(walk, dog_column(columns))
@@ -65,6 +66,12 @@ fn draw_paving(edit canvas: Canvas, walk: Walk) {
   }
 
   canvas.write(0, 0, "▔".repeat(canvas.columns), Ink { color: curb })
+}
+
+// This goes on the curb between the leashes and the dogs, where no card or obstacle can cover it.
+fn draw_pouch(edit canvas: Canvas, walk: Walk) {
+  column = leash_view.handle_column(0) + 3
+  canvas.write(column, 0, " Treats {walk.treats} ", Ink { color: 231, background: 232, bold: true })
 }
 
 // A new crossing starts at the dogs, and slides up the leashes to its place.

@@ -40,6 +40,9 @@ pub fn Obstacle.end(self) -> Int { @start + @kind.width }
 // `dog` wants to be in this lane when the walker has gone `distance`.
 pub data Smell { dog: Dog, lane: Lane, distance: Int }
 
+// It hangs this many rows above the ground, and reaches the walker when they've gone `distance`.
+pub data Treat { level: Int, distance: Int }
+
 pub data Street { seed: Int }
 
 pub fn Street.obstacle_on(self, lot: Size) -> Obstacle? {
@@ -124,4 +127,21 @@ pub fn Street.next_smell(self, distance: Size) -> Smell {
 
   smells = @smells_in(distance / block_length)
   smells.first_where(smell => smell.distance > distance) else panic("a block ends with a smell")
+}
+
+// How far into each block its treat hangs. That's in the clear start of a lot.
+const treat_step = 46
+
+// Obstacles and smells use the seed's streams from 1 up, and never get as far as this one.
+const first_treat_stream = 1 << 60
+
+pub fn Street.treat_in(self, block: Size) -> Treat {
+  claim result.distance == 120 * block + 46 and 5 <= result.level <= 9
+  claim if block == 0 { result.level == 6 }
+
+  var rng = random.stream(@seed, first_treat_stream + block)
+  Treat {
+    level: if block == 0 { 6 } else { rng.between(5, 9) },
+    distance: block * block_length + treat_step,
+  }
 }

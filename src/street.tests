@@ -44,3 +44,18 @@ test "harder obstacles join in up to block 6" {
 
   expect Kind.all.map(kind => first_blocks[kind]) == [0, 0, 0, 0, 1, 1, 2, 3, 4, 6]
 }
+
+test "each block has a treat at its step 46, clear of the obstacles" (seed: Int, block: u16) {
+  street = Street { seed }
+  treat = street.treat_in(block)
+  expect treat.distance == 120 * Int(block) + 46 and street.treat_in(0).level == 6
+  for distance in treat.distance - 5..=treat.distance + 5 {
+    expect street.obstacle_at(distance) is none
+  }
+}
+
+test "later treats hang on every row from 5 to 9, by the seed and by the block" {
+  by_seed = List.filled_by(60, seed => Street { seed }.treat_in(1).level)
+  by_block = List.filled_by(60, block => Street { seed: 7 }.treat_in(block + 1).level)
+  expect Set.of(each(by_seed, by_block)) == Set.of([5, 6, 7, 8, 9])
+}

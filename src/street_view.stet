@@ -7,13 +7,11 @@ import ./crossing { lane_count }
 import ./leash_view { color_of, falling, handle_column, look_of, rising }
 import ./obstacle_art { Picture }
 import ./street { Kind, Obstacle, lot_length }
-import ./walk { Walk }
+import ./walk { Walk, body_rows }
 
 const sky: Color = 17
 const building_width = 14
 
-// The walker's coat, head and hat are on top of the legs.
-const body_rows = 3
 const walker_column = 5
 
 const shortest_tag = " 2+ ↑ ".char_count()

@@ -3,8 +3,8 @@ import random
 import ./braid { Braid, after_dogs, after_pass, full_slack, least_slack_of }
 import ./crossing { Crossing, Gap, Way, lane_count }
 import ./dog { Dog }
-import ./street { Obstacle, Smell, Street, block_length }
-import ./walk_spec { after_swerve, is_bump, is_startled, swerve_gap }
+import ./street { Obstacle, Smell, Street, Treat, block_length }
+import ./walk_spec { after_swerve, is_bump, is_catch, is_startled, swerve_gap }
 
 // How many rows the legs grow or shrink in one step.
 pub const leg_speed = 2
@@ -18,6 +18,11 @@ const steps_per_swerve = 3
 
 // How many crossings the dogs make when a bump startles them.
 pub const crossings_per_bump = 3
+
+// The walker's coat, face and hat are on top of the legs.
+pub const body_rows = 3
+
+const pouch_size = 3
 
 pub type Height = Int where 1 <= it <= full_slack
 
@@ -35,6 +40,10 @@ pub type Walk {
   pub readonly bumped: Obstacle? = none,
   // The distance at which the braid's last crossing was made, if that was the dogs' latest move.
   pub readonly last_crossing_at: Size? = none,
+  // How many treats are in the pouch.
+  pub readonly treats: Int = 1,
+  // The treat that the walker last caught.
+  pub readonly caught: Treat? = none,
 }
   // The walker is never taller than the tightest leash allows, and no leash has less than no slack.
   claim 0 <= @height <= least_slack_of(@braid.crossings)
@@ -47,6 +56,13 @@ pub type Walk {
   }
   // The screen slides the last crossing in from the dogs, so there has to be one.
   claim if @last_crossing_at is some(made) { made <= @distance and @braid.crossings.size > 0 }
+  // The pouch never holds more than three, and what was caught has been reached.
+  claim 0 <= @treats <= 3
+  claim if @caught is some(treat) { treat.distance <= @distance }
+  // The pouch gains one for each catch, and nothing else changes it.
+  claim every method {
+    @treats == old @treats + (if @caught == old @caught { 0 } else { 1 })
+  }
   // Nothing changes the street, goes back along it or skips a step. A knot is final.
   claim every method {
     @street == old @street
@@ -59,6 +75,7 @@ pub type Walk {
 pub fn Walk.new(seed: Int) -> Walk {
   claim result.street.seed == seed and result.distance == 0 and result.bumped is none
   claim result.braid.crossings == [] and result.height == 1 and result.wanted_height == 1
+  claim result.treats == 1 and result.caught is none
 
   Walk { street: Street { seed }, rng: random.new(seed) }
 }
@@ -135,6 +152,7 @@ pub fn Walk.pass(edit self, gap: Gap, way: Way) {
   // Only a tighter leash changes the legs, and a pass never bumps anything.
   claim @height == min(old @height, least_slack_of(@braid.crossings))
   claim @wanted_height == old @wanted_height and @bumped == old @bumped
+  claim @treats == old @treats and @caught == old @caught
 
   if @is_knotted() { return }
   if @braid.undone_by_pass(gap, way) is some(index) and index == @braid.crossings.size - 1 {
@@ -189,11 +207,31 @@ pub fn Walk.step(edit self) {
     @bumped is some(latest) and (latest == earlier or latest.start > earlier.start)
   }
 
+  // A treat is caught just when the step ends with it level with the body, and there's room for it.
+  spec treat = (old @street).treat_in(old @distance / 120)
+  claim if not (old self).is_knotted() and is_catch(treat, @distance, @height, old @treats) {
+    @caught == treat and @treats == old @treats + 1
+  } else {
+    @caught == old @caught and @treats == old @treats
+  }
+
   if @is_knotted() { return }
   @distance += 1
   @move_legs()
   if @distance % steps_per_swerve == 0 { @chase_smell() }
   if @obstacle_in_way() is some(obstacle) { @bump(obstacle) }
+  if @treat_in_reach() is some(reached) and @treats < pouch_size {
+    (@treats, @caught) = (@treats + 1, reached)
+  }
+}
+
+fn Walk.treat_in_reach(self) -> Treat? {
+  treat = @street.treat_in(@blocks())
+  if treat.distance == @distance and @height < treat.level <= @height + body_rows {
+    treat
+  } else {
+    none
+  }
 }
 
 fn Walk.move_legs(edit self) {

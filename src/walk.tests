@@ -148,3 +148,36 @@ test "a perfect player never bumps into anything" {
     expect walk.bumped is none and not walk.is_knotted()
   }
 }
+
+// Walks on, unpicking as it goes, and meets this block's treat with legs of this height.
+fn Walk.meet_treat(edit self, block: Size, height: Height) {
+  while @distance < 120 * block + 40 { @step_perfectly() }
+  @reach_for(height)
+  for _ in 0..6 {
+    @step()
+    @undo_nearest()
+  }
+}
+
+test "a treat is caught from 1 to 3 rows below it, and from nowhere else" (
+  seed: Int,
+  height: Height,
+) {
+  var walk = Walk.new(seed)
+  walk.meet_treat(0, 9)
+  expect walk.treats == 1 and walk.caught is none
+  treat = walk.street.treat_in(1)
+  walk.meet_treat(1, height)
+  is_level = [height + 1, height + 2, height + 3].has(treat.level)
+  expect walk.treats == (if is_level { 2 } else { 1 }) and (walk.caught == treat) == is_level
+}
+
+test "it's the height when step 46 is over that catches" {
+  // The legs set off from 1 for 9, and are at 3 after one step, 5 after two and 7 after three.
+  (start, treats) = each((43, 1), (44, 2), (45, 2), (46, 1))
+  var walk = Walk.new(7)
+  walk.take_steps(start)
+  walk.reach_for(9)
+  walk.take_steps(50 - start)
+  expect walk.treats == treats
+}

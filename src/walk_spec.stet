@@ -1,7 +1,7 @@
 // What a step of a walk means. Only claims use this, and its numbers are the ones in NOTES.md.
 import ./braid { Braid, after_dogs, least_slack_of }
 import ./crossing { Crossing, Gap, Way }
-import ./street { Obstacle, Smell }
+import ./street { Obstacle, Smell, Treat }
 
 // The gap that a dog crosses at this distance, if this is the nearest smell. At every third step
 // within 14 of it, its dog moves one lane toward it.
@@ -33,4 +33,10 @@ pub spec fn is_bump(here: Obstacle?, height: Int, bumped: Obstacle?) -> Bool {
   here is some(obstacle)
     and here != bumped
     and (height < obstacle.kind.lowest or height > obstacle.kind.highest)
+}
+
+// Whether a walker who ends a step here, at this height and with this many treats, catches this
+// one.
+pub spec fn is_catch(treat: Treat, distance: Int, height: Int, treats: Int) -> Bool {
+  treat.distance == distance and 1 <= treat.level - height <= 3 and treats < 3
 }
