@@ -61,6 +61,24 @@ pub fn Screen.tags(self) -> List<SeenTag> {
   tags.sorted_by(tag => tag.column)
 }
 
+// `number` is what's written on it.
+pub data SeenTreat { number: Int, level: Int, column: Int }
+
+// The treats whose numbers show, from left to right. No other digit has a bone's shaft beside it.
+pub fn Screen.treats(self) -> List<SeenTreat> {
+  var treats = List<SeenTreat>()
+  for column in 1..@columns {
+    for row in 1..@curb_row() {
+      number = @glyph(column, row).to_digit(10) else continue
+      if @rows[row][column - 1..].first_items(3).any(cell => cell.glyph == '═') {
+        treats.push(SeenTreat { number, level: @curb_row() - row, column })
+      }
+    }
+  }
+
+  treats
+}
+
 // Whether all of a walker of this height shows, from the hat to both shoes.
 pub fn Screen.has_whole_walker(self, height: Int) -> Bool {
   legs = List.filled_by(

@@ -1,16 +1,22 @@
-// Draws the street from the side: the skyline, the obstacles and the walker. Levels are rows
-// counted up from the ground, where the walker's shoes are on level 1.
+// Draws the street from the side: the skyline, the obstacles, the treats and the walker. Levels are
+// rows counted up from the ground, where the walker's shoes are on level 1.
 import random
 import ./braid { full_slack }
 import ./canvas { Canvas, Color, Ink }
 import ./crossing { lane_count }
 import ./leash_view { color_of, falling, handle_column, look_of, rising }
 import ./obstacle_art { Picture }
-import ./street { Kind, Obstacle, lot_length }
+import ./street { Kind, Obstacle, Treat, block_length, lot_length }
 import ./walk { Walk, body_rows }
 
 const sky: Color = 17
 const building_width = 14
+
+const balloon: Color = 201
+const biscuit: Color = 230
+
+// A catch is announced for this many steps.
+const catch_notice_steps = 20
 
 const walker_column = 5
 
@@ -31,9 +37,17 @@ pub fn paint(walk: Walk, columns: Size, rows: Size) -> Canvas {
   for obstacle in obstacles { draw_standing(edit canvas, walk, obstacle) }
   draw_leg(edit canvas, walk, 1)
   draw_body(edit canvas, walk)
+
+  // A treat floats in front of the walker, and behind the leashes, the ruler and the tags.
+  draw_treats(edit canvas, walk)
+  draw_hanging_leashes(edit canvas, walk)
   draw_ruler(edit canvas, walk)
   draw_bump(edit canvas, walk)
-  if not walk.is_knotted() { draw_tags(edit canvas, walk, obstacles) }
+  if not walk.is_knotted() {
+    draw_catch(edit canvas, walk)
+    draw_tags(edit canvas, walk, obstacles)
+  }
+
   canvas
 }
 
@@ -157,6 +171,33 @@ fn draw_bump(edit canvas: Canvas, walk: Walk) {
   canvas.write(handle_column(0) + 3, 0, text, Ink { color: 231, background: 160, bold: true })
 }
 
+fn draw_treats(edit canvas: Canvas, walk: Walk) {
+  for block in walk.blocks()..=(walk.distance + canvas.columns) / block_length {
+    treat = walk.street.treat_in(block)
+    if walk.caught != treat { draw_treat(edit canvas, walk, treat) }
+  }
+}
+
+// It's a bone with its row's number on it. It has no blocks as an obstacle has, and no box as a tag
+// has.
+fn draw_treat(edit canvas: Canvas, walk: Walk, treat: Treat) {
+  middle = walker_column + treat.distance - walk.distance
+  row = row_of(canvas, treat.level)
+  for index, line in [" _ ", "(_)", " ┊ "] {
+    canvas.stamp(middle - 1, row - 3 + index, line, Ink { color: balloon, bold: true })
+  }
+
+  canvas.write(middle - 2, row, "●═{treat.level}═●", Ink { color: biscuit, bold: true })
+}
+
+// This goes above the ruler's rows, so it hides no tag, and below a bump and "Stopping".
+fn draw_catch(edit canvas: Canvas, walk: Walk) {
+  treat = walk.caught else return
+  if walk.distance >= treat.distance + catch_notice_steps { return }
+  ink = Ink { color: 231, background: balloon, bold: true }
+  canvas.write(handle_column(0) + 3, row_of(canvas, full_slack + 1), " Caught a treat! ", ink)
+}
+
 fn left_column(walk: Walk, obstacle: Obstacle) -> Int {
   walker_column + obstacle.start - walk.distance
 }
@@ -222,6 +263,11 @@ fn draw_body(edit canvas: Canvas, walk: Walk) {
   canvas.write(walker_column - 2, coat - 2, "▄███▄", Ink { color: 141 })
   canvas.write(walker_column - 2, coat - 1, face, Ink { color: 223, bold: true })
   canvas.write(walker_column - 2, coat, "▐███▙▄", Ink { color: 209 })
+}
+
+// From the hand to the ground.
+fn draw_hanging_leashes(edit canvas: Canvas, walk: Walk) {
+  coat = row_of(canvas, walk.height + 1)
   for handle in 0..lane_count {
     look = look_of(walk.braid, handle)
     canvas.put(handle_column(handle), coat, '▄', Ink { color: look.ink.color })

@@ -2,6 +2,7 @@ import extra/tui { Frame }
 import ./fairness { perfect_walk, untangled }
 import ./onlooker { Screen }
 import ./player { Player, down, right }
+import ./street { Street }
 import ./walk { Height }
 
 fn shows(walk: Walk, text: Str) -> Bool {
@@ -221,4 +222,36 @@ test "a tag that has just come into view stays whole when it grows" {
 
   player.press("aaaaaaaa")
   expect Screen.new(player.look()).tags()[0].text == true_tag(player.game.walk, kind)
+}
+
+// Finds a street where the third block's treat is on the row of a phone box's tag, and just before
+// it.
+fn crowded_start() -> Int {
+  for seed in 0..10_000 {
+    street = Street { seed }
+    if street.treat_in(2).level == 6
+        and street.obstacle_on(7) == Obstacle { kind: :phone_box, start: 292 } {
+      return seed
+    }
+  }
+
+  panic("no street is so crowded")
+}
+
+test "a treat hides no tag or leash on its way past, at any height" {
+  seed = crowded_start()
+  stance = Stance { asked: each(1..=9), limit: each(5, 9) }
+  var player = Player.new(seed)
+  player.game.walk = perfect_walk(seed, 268)
+  player.press(" ")
+  while player.game.walk.distance < 292 {
+    take_up(edit player.game.walk, stance)
+
+    // One more crossing makes the tag as long as it gets.
+    if stance.limit == 5 { player.game.walk.pass(0, :over) }
+    screen = Screen.new(player.look())
+    expect_whole_tags(screen, player.game.walk)
+    for lane in 0..5 { expect screen.leash(lane).drop == player.game.walk.height }
+    player.game.walk.step()
+  }
 }
