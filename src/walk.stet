@@ -4,7 +4,7 @@ import ./braid { Braid, after_dogs, after_pass, full_slack, least_slack_of }
 import ./crossing { Crossing, Gap, Way, lane_count }
 import ./dog { Dog }
 import ./street { Obstacle, Smell, Street, Treat, block_length }
-import ./walk_spec { after_swerve, is_bump, is_catch, is_startled, swerve_gap }
+import ./walk_spec { after_step_back, after_swerve, is_bump, is_catch, is_startled, swerve_gap }
 
 // How many rows the legs grow or shrink in one step.
 pub const leg_speed = 2
@@ -23,6 +23,9 @@ pub const crossings_per_bump = 3
 pub const body_rows = 3
 
 const pouch_size = 3
+
+// A treat keeps the dogs at heel for this many steps.
+pub const heel_length = 18
 
 pub type Height = Int where 1 <= it <= full_slack
 
@@ -44,6 +47,8 @@ pub type Walk {
   pub readonly treats: Int = 1,
   // The treat that the walker last caught.
   pub readonly caught: Treat? = none,
+  // How many more steps the dogs are at heel for.
+  pub readonly heel_steps: Int = 0,
 }
   // The walker is never taller than the tightest leash allows, and no leash has less than no slack.
   claim 0 <= @height <= least_slack_of(@braid.crossings)
@@ -59,9 +64,14 @@ pub type Walk {
   // The pouch never holds more than three, and what was caught has been reached.
   claim 0 <= @treats <= 3
   claim if @caught is some(treat) { treat.distance <= @distance }
-  // The pouch gains one for each catch, and nothing else changes it.
+  // A knot ends the heel.
+  claim 0 <= @heel_steps <= 18 and (@heel_steps == 0 or least_slack_of(@braid.crossings) > 0)
+  // The pouch gains one for each catch and loses one for each heel, and nothing else changes it.
   claim every method {
-    @treats == old @treats + (if @caught == old @caught { 0 } else { 1 })
+    @treats
+      == old @treats
+        + (if @caught == old @caught { 0 } else { 1 })
+        - (if @heel_steps > old @heel_steps { 1 } else { 0 })
   }
   // Nothing changes the street, goes back along it or skips a step. A knot is final.
   claim every method {
@@ -75,7 +85,7 @@ pub type Walk {
 pub fn Walk.new(seed: Int) -> Walk {
   claim result.street.seed == seed and result.distance == 0 and result.bumped is none
   claim result.braid.crossings == [] and result.height == 1 and result.wanted_height == 1
-  claim result.treats == 1 and result.caught is none
+  claim result.treats == 1 and result.caught is none and result.heel_steps == 0
 
   Walk { street: Street { seed }, rng: random.new(seed) }
 }
@@ -137,6 +147,20 @@ pub fn Walk.reach_lower(edit self) {
   @wanted_height = max(min(@wanted_height, @greatest_height()) - 1, 1)
 }
 
+pub fn Walk.is_at_heel(self) -> Bool { @heel_steps > 0 }
+
+pub fn Walk.give_treat(edit self) {
+  // It buys 18 steps at heel, or else it does nothing at all.
+  claim if old @treats > 0 and old @heel_steps == 0 and least_slack_of(old @braid.crossings) > 0 {
+    identical(self, Walk { ..old self, treats: old @treats - 1, heel_steps: 18 })
+  } else {
+    identical(self, old self)
+  }
+
+  if @treats == 0 or @is_at_heel() or @is_knotted() { return }
+  (@treats, @heel_steps) = (@treats - 1, heel_length)
+}
+
 pub fn Walk.pass(edit self, gap: Gap, way: Way) {
   // A knot is final.
   claim if (old self).is_knotted() { identical(self, old self) }
@@ -154,6 +178,9 @@ pub fn Walk.pass(edit self, gap: Gap, way: Way) {
   claim @wanted_height == old @wanted_height and @bumped == old @bumped
   claim @treats == old @treats and @caught == old @caught
 
+  // A pass only ends the heel by tying the knot.
+  claim @heel_steps == if @is_knotted() { 0 } else { old @heel_steps }
+
   if @is_knotted() { return }
   if @braid.undone_by_pass(gap, way) is some(index) and index == @braid.crossings.size - 1 {
     @last_crossing_at = none
@@ -161,6 +188,7 @@ pub fn Walk.pass(edit self, gap: Gap, way: Way) {
 
   @braid.pass(gap, way)
   @height = min(@height, @braid.least_slack())
+  if @braid.least_slack() == 0 { @heel_steps = 0 }
 }
 
 pub fn Walk.step(edit self) {
@@ -177,11 +205,17 @@ pub fn Walk.step(edit self) {
   claim @height == min(moved, least_slack_of(@braid.crossings))
   claim @wanted_height == old @wanted_height
 
-  // A dog may swerve, going over or under. Then the walker bumps an obstacle that doesn't let legs
-  // of that height by, unless it's been bumped already. Nothing else happens to the crossings.
+  // A dog may swerve, going over or under, or at heel two may step back. Then the walker bumps an
+  // obstacle that doesn't let legs of that height by, unless it's been bumped already. Nothing else
+  // happens to the crossings.
   claim (old self).is_knotted() or any way: Way {
     gap = swerve_gap(@street.next_smell(@distance), old @braid, @distance)
-    swerved = after_swerve(old @braid.crossings, gap, way)
+    swerved = if old @heel_steps > 0 {
+      after_step_back(old @braid.crossings, @distance)
+    } else {
+      after_swerve(old @braid.crossings, gap, way)
+    }
+
     here = @street.obstacle_at(@distance)
     if is_bump(here, min(moved, least_slack_of(swerved)), old @bumped) {
       @bumped == here and is_startled(swerved, @braid.crossings)
@@ -207,6 +241,14 @@ pub fn Walk.step(edit self) {
     @bumped is some(latest) and (latest == earlier or latest.start > earlier.start)
   }
 
+  // A step counts the heel down, and a bump ends it.
+  claim @heel_steps == if @bumped == old @bumped { max(old @heel_steps - 1, 0) } else { 0 }
+
+  // Dogs at heel never tighten a leash, unless the walker bumps something.
+  claim if old @heel_steps > 0 and @bumped == old @bumped {
+    every handle in 0..lane_count { @braid.slack(handle) >= (old @braid).slack(handle) }
+  }
+
   // A treat is caught just when the step ends with it level with the body, and there's room for it.
   spec treat = (old @street).treat_in(old @distance / 120)
   claim if not (old self).is_knotted() and is_catch(treat, @distance, @height, old @treats) {
@@ -218,7 +260,11 @@ pub fn Walk.step(edit self) {
   if @is_knotted() { return }
   @distance += 1
   @move_legs()
-  if @distance % steps_per_swerve == 0 { @chase_smell() }
+  if @distance % steps_per_swerve == 0 {
+    if @is_at_heel() { @step_back() } else { @chase_smell() }
+  }
+
+  if @is_at_heel() { @heel_steps -= 1 }
   if @obstacle_in_way() is some(obstacle) { @bump(obstacle) }
   if @treat_in_reach() is some(reached) and @treats < pouch_size {
     (@treats, @caught) = (@treats + 1, reached)
@@ -241,13 +287,16 @@ fn Walk.move_legs(edit self) {
 
 // The smell that a dog has picked up, if there is one.
 pub fn Walk.chased_smell(self) -> Smell? {
+  claim if @heel_steps > 0 { result is none }
+
+  if @is_at_heel() { return none }
   smell = @street.next_smell(@distance)
   if smell.distance - @distance <= scent_range { smell } else { none }
 }
 
 // The dog moves one lane toward its smell, by hopping over its neighbor or diving under.
 fn Walk.chase_smell(edit self) {
-  proved require not @is_knotted() and @distance % 3 == 0
+  proved require not @is_knotted() and @heel_steps == 0 and @distance % 3 == 0
 
   spec gap = swerve_gap((old @street).next_smell(old @distance), old @braid, old @distance)
   claim any way: Way {
@@ -263,6 +312,19 @@ fn Walk.chase_smell(edit self) {
   @cross_dogs(Crossing { gap: if lane < smell.lane { lane } else { lane - 1 }, way: @random_way() })
 }
 
+// The two dogs in the crossing that's nearest them step back across each other.
+fn Walk.step_back(edit self) {
+  proved require not @is_knotted()
+
+  spec before = old @braid.crossings
+  claim @braid.crossings == before[..max(before.size - 1, 0)] and @height == old @height
+  claim every handle in 0..lane_count { @braid.slack(handle) >= (old @braid).slack(handle) }
+
+  nearest = @braid.crossings.last() else return
+  @last_crossing_at = none
+  @braid.cross_dogs(nearest.opposite())
+}
+
 // An obstacle counts only once, however long the walker scrapes along it.
 fn Walk.obstacle_in_way(self) -> Obstacle? {
   spec here = @street.obstacle_at(@distance)
@@ -272,19 +334,19 @@ fn Walk.obstacle_in_way(self) -> Obstacle? {
   if obstacle.kind.lets_by(@height) or @bumped == obstacle { none } else { obstacle }
 }
 
-// The dogs scatter.
+// The dogs scatter, even from heel.
 fn Walk.bump(edit self, obstacle: Obstacle) {
   proved require @street.obstacle_at(@distance) == obstacle
 
   // It adds three crossings, none of which cancels, and stops at a knot.
   claim is_startled(old @braid.crossings, @braid.crossings)
-  claim @bumped == obstacle and @braid.dogs == old @braid.dogs
+  claim @bumped == obstacle and @heel_steps == 0 and @braid.dogs == old @braid.dogs
 
   // A bump never loosens the tightest leash.
   claim least_slack_of(@braid.crossings) <= least_slack_of(old @braid.crossings)
   claim @height == min(old @height, least_slack_of(@braid.crossings))
 
-  @bumped = obstacle
+  (@bumped, @heel_steps) = (obstacle, 0)
   for made in 0..crossings_per_bump {
     invariant @braid.crossings.size == old @braid.crossings.size + made
 
@@ -304,7 +366,7 @@ fn Walk.random_way(edit self) -> Way {
 }
 
 fn Walk.cross_dogs(edit self, added: Crossing) {
-  proved require not @is_knotted()
+  proved require not @is_knotted() and @heel_steps == 0
 
   claim @braid.crossings == after_dogs(old @braid.crossings, added)
   claim least_slack_of(@braid.crossings) >= least_slack_of(old @braid.crossings) - 1

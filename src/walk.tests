@@ -181,3 +181,104 @@ test "it's the height when step 46 is over that catches" {
   walk.take_steps(50 - start)
   expect walk.treats == treats
 }
+
+// On this street, no dog swerves before the first obstacle.
+const quiet_start = 3
+
+test "a treat undoes the six crossings nearest the dogs, whichever step it's given at" {
+  var walk = Walk.new(quiet_start)
+  walk.take_steps(each(0..6))
+  for gap in [0, 1, 2, 3, 0, 1, 2, 3] { walk.twist(gap, 1) }
+  before = walk.braid.crossings
+  walk.give_treat()
+  for left in reverse 1..=18 {
+    expect walk.heel_steps == left
+    count = walk.braid.crossings.size
+    walk.step()
+    expect walk.braid.crossings == before[..if walk.distance % 3 == 0 { count - 1 } else { count }]
+  }
+
+  expect walk.braid.crossings == before[..2] and not walk.is_at_heel() and walk.treats == 0
+}
+
+test "dogs at heel leave a smell alone, and go for it afterward" {
+  var walk = Walk.new(7)
+  walk.take_steps(3)
+  walk.give_treat()
+  for _ in 0..18 {
+    expect walk.chased_smell() is none
+    walk.step()
+    expect walk.braid.crossings == []
+  }
+
+  expect walk.chased_smell()?.distance == 30
+  walk.take_steps(3)
+  expect walk.braid.crossings.size == 1
+}
+
+test "a bump at heel comes after that step's stepping back" {
+  var walk = Walk.new(7)
+  while walk.distance < 56 { walk.step_perfectly() }
+  walk.twist(3, 1)
+  walk.twist(0, 1)
+  walk.reach_for(3)
+  walk.take_steps(3)
+  before = walk.braid.crossings
+  expect before.size >= 2 and walk.bumped is none
+
+  // The legs get too long for the tree just at step 60.
+  walk.give_treat()
+  walk.reach_for(5)
+  walk.step()
+  expect walk.distance == 60 and walk.bumped?.kind == :tree and not walk.is_at_heel()
+  expect walk.braid.crossings.size == before.size - 1 + 3
+  expect walk.braid.crossings[..before.size - 1] == before[..before.size - 1]
+}
+
+test "a knot ends the heel, and no treat is spent after it" {
+  var walk = Walk.new(7)
+  walk.meet_treat(0, 4)
+  if each(true, false) { walk.give_treat() }
+  treats = walk.treats
+  walk.twist(0, 9)
+  walk.give_treat()
+  expect walk.is_knotted() and not walk.is_at_heel() and walk.treats == treats
+}
+
+type Move = pass(Gap, Way) | reach(Height) | unpick | treat | steps(u8)
+
+test "the pouch and the heel agree with a tally, and no leash tightens at heel" (
+  seed: Int,
+  moves: List<Move>,
+) {
+  var walk = Walk.new(seed), caught = 0, given = 0, heel_until = 0
+  for move in moves {
+    match move {
+      :pass(gap, way) => walk.pass(gap, way)
+      :reach(height) => walk.reach_for(height)
+      :unpick => for _ in 0..20 { walk.undo_nearest() }
+      :treat => {
+        if given <= caught and walk.distance >= heel_until and not walk.is_knotted() {
+          (given, heel_until) = (given + 1, walk.distance + 18)
+        }
+
+        walk.give_treat()
+      }
+      :steps(count) => for _ in 0..count % 50 {
+        if walk.is_knotted() { break }
+        before = copy walk
+        walk.step()
+        if walk.bumped != before.bumped { heel_until = 0 }
+        if walk.distance <= heel_until {
+          for leash in 0..5 { expect walk.braid.slack(leash) >= before.braid.slack(leash) }
+        }
+
+        above = walk.street.treat_in(walk.blocks()).level - walk.height
+        if walk.distance % 120 == 46 and 1 <= above <= 3 and caught - given < 2 { caught += 1 }
+      }
+    }
+
+    expect walk.treats == 1 + caught - given
+    expect walk.heel_steps == if walk.is_knotted() { 0 } else { max(heel_until - walk.distance, 0) }
+  }
+}

@@ -20,6 +20,12 @@ pub spec fn after_swerve(crossings: [Crossing], gap: Gap?, way: Way) -> [Crossin
   }
 }
 
+// The crossings once dogs at heel have reached this distance. At every third step, they undo the
+// one that's nearest them.
+pub spec fn after_step_back(crossings: [Crossing], distance: Int) -> [Crossing] {
+  if distance % 3 == 0 and crossings.size > 0 { crossings[..crossings.size - 1] } else { crossings }
+}
+
 // Whether `after` is `before` and three new crossings, or fewer if one of them tied the knot.
 pub spec fn is_startled(before: [Crossing], after: [Crossing]) -> Bool {
   before.is_prefix_of(after)
