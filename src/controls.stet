@@ -20,6 +20,9 @@ pub fn handle_keys(edit game: Game) {
   // Leashes are only passed by the key for that pair and that way.
   claim before Walk.pass(_, gap, way) { last is_letter_pressed(pass_key(gap, way)) returned true }
 
+  // Only T gives a treat.
+  claim before Walk.give_treat(_) { last is_letter_pressed('T') returned true }
+
   if game.phase() is :walking {
     steer(edit game.walk)
 
@@ -58,6 +61,7 @@ fn steer(edit walk: Walk) {
   if ui.is_pressed(:down) { walk.reach_lower() }
   if ui.is_pressed(:right) { walk.reach_for(full_slack) }
   if ui.is_pressed(:left) { walk.reach_for(1) }
+  if is_letter_pressed('T') { walk.give_treat() }
   for gap in 0..lane_count - 1 {
     for way in Way.all {
       if is_letter_pressed(pass_key(gap, way)) { walk.pass(gap, way) }

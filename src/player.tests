@@ -53,6 +53,7 @@ pub type Input =
   | shorter
   | tallest
   | lowest
+  | treat
   | space
   | enter
   | escape
@@ -66,6 +67,7 @@ pub fn Player.give(edit self, input: Input) {
     :shorter => @press(down)
     :tallest => @press(right)
     :lowest => @press(left)
+    :treat => @press("t")
     :space => @press(" ")
     :enter => @press("\r")
     :escape => @press("\x1b")

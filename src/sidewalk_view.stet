@@ -71,7 +71,12 @@ fn draw_paving(edit canvas: Canvas, walk: Walk) {
 // This goes on the curb between the leashes and the dogs, where no card or obstacle can cover it.
 fn draw_pouch(edit canvas: Canvas, walk: Walk) {
   column = leash_view.handle_column(0) + 3
-  canvas.write(column, 0, " Treats {walk.treats} ", Ink { color: 231, background: 232, bold: true })
+  pouch = " Treats {walk.treats} "
+  ink = Ink { color: 231, background: 232, bold: true }
+  canvas.write(column, 0, pouch, ink)
+  if walk.is_at_heel() {
+    canvas.write(column + pouch.size, 0, " Heel! {walk.heel_steps} ", Ink { ..ink, background: 28 })
+  }
 }
 
 // A new crossing starts at the dogs, and slides up the leashes to its place.

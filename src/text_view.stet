@@ -3,6 +3,7 @@ import ./braid { full_slack }
 import ./canvas { Canvas, Color, Ink }
 import ./game { Game }
 import ./leash_view { color_of, falling, handle_column, rising }
+import ./walk { heel_length }
 
 const bar: Color = 232
 const card: Color = 237
@@ -29,7 +30,7 @@ pub fn score_bar(game: Game, columns: Size) -> Canvas {
 pub fn key_bar(columns: Size) -> Canvas {
   var canvas = Canvas.new(columns, 1, bar)
   keys =
-    "↑↓ height   → tallest   ← lowest   ASDF over {falling}   ZXCV under {rising}   Space pause"
+    "↑↓ height  → tallest  ← lowest  ASDF over {falling}  ZXCV under {rising}  T treat  Space pause"
   canvas.write(1, 0, keys, plain)
   canvas
 }
@@ -47,6 +48,8 @@ fn card_lines(game: Game) -> List<Text> {
       "A S D F pass a leash over the next, which undoes a {falling}",
       "Z X C V pass it under the next one, which undoes a {rising}",
       "Start with the crossings nearest your hand.",
+      "Catch treats from balloons with your coat, face or hat.",
+      "T gives one: the dogs heel for {heel_length} steps, undoing crossings.",
       "",
       "Space: walkies!    Q: quit",
     ]

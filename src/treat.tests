@@ -1,8 +1,9 @@
 // Catches treats and gives them, through the screen and the keys.
+import ./crossing { Crossing }
 import ./dog { Dog }
 import ./fairness { perfect_walk, untangled }
 import ./onlooker { Screen, SeenTreat }
-import ./player { Player, up }
+import ./player { Player, right, up }
 
 fn Player.walk_to(edit self, distance: Int) {
   @wait(distance - @game.walk.distance)
@@ -62,8 +63,13 @@ test "a full pouch catches no more" {
   }
 
   expect player.game.walk.distance == 286 and not player.sees("Caught")
-  for _ in 0..3 {
-    expect player.sees_bone()
+  expect player.sees_bone()
+
+  // Making room afterward is too late.
+  player.press("t")
+  for _ in 0..10 {
+    expect player.sees("Treats 2") and not player.sees("Caught")
+    if player.game.walk.distance < 289 { expect player.sees_bone() }
     player.wait(1)
   }
 }
@@ -116,4 +122,133 @@ test "a catch is announced for 20 steps, beside a bump and Stopping" {
   expect ["Caught a treat!", "BONK! The tree", "Stopping"].all(text => player.sees(text))
   player.wait(1)
   expect not player.sees("Caught")
+}
+
+test "dogs at heel untwist, and really change lanes" {
+  var player = Player.new(7)
+  player.press(" aaaaaa" + each("t", "T"))
+  expect ["Treats 0", "Heel! 18 ", " Pip   3 ", " Otis  3 "].all(text => player.sees(text))
+  player.walk_to(3)
+  expect ["Heel! 15 ", " Pip   4 ", " Otis  4 "].all(text => player.sees(text))
+  expect player.dogs()[0] == :otis and Screen.new(player.look()).leash(0).times_crossed == 5
+  for step in 4..18 {
+    player.walk_to(step)
+    expect player.sees(" Heel! {18 - step} ")
+  }
+
+  for step in 18..=20 {
+    player.walk_to(step)
+    expect player.gaps() == [] and not player.sees("Heel!") and player.dogs() == Dog.all
+  }
+
+  player.walk_to(21)
+  expect player.gaps() == [2] and player.dogs() == [:pip, :otis, :ziggy, :mabel, :bean]
+}
+
+test "one treat undoes six crossings, and the legs spring back up" {
+  var player = Player.new(7)
+  player.press(" {right}aaaaaaaat")
+  player.walk_to(5)
+  player.expect_ignored("t")
+  player.walk_to(18)
+  expect player.gaps() == [0, 0] and player.sees("Height 6 of 7")
+  player.walk_to(19)
+  expect player.sees("Height 7 of 7") and player.sees("Treats 0")
+  player.expect_ignored("t")
+}
+
+fn Player.expect_ignored(edit self, keys: Str) {
+  before = @look().text()
+  @press(keys)
+  expect @look().text() == before
+}
+
+test "I can unpick my end while the dogs unpick theirs" {
+  var player = Player.new(7)
+  player.press(" asdt")
+  player.walk_to(3)
+  expect player.game.walk.braid.crossings
+    == [Crossing { gap: 2, way: :under }, Crossing { gap: 1, way: :under }]
+  player.press("c")
+  player.walk_to(5)
+  expect player.gaps() == [1]
+  for step in 6..=18 {
+    player.walk_to(step)
+    expect player.gaps() == [] and player.dogs() == [:otis, :mabel, :pip, :ziggy, :bean]
+  }
+}
+
+test "a second T spends nothing, and a bump ends the heel" {
+  var player = Player.new(7)
+  player.press(" " + up.repeat(4))
+  player.walk_to(46)
+  player.press("tt")
+  expect player.sees("Treats 1") and player.sees("Heel! 18")
+  for step in 48..=54 {
+    player.walk_to(step)
+    expect player.gaps() == [] and player.dogs() == Dog.all and player.sees("Heel!")
+  }
+
+  player.walk_to(55)
+  expect player.sees("BONK! The tree") and player.gaps().size == 3
+  expect player.sees("Treats 1") and not player.sees("Heel!")
+}
+
+test "T does nothing on the title or in a pause, and works while the walk is stopping" {
+  var player = Player.new(7)
+  player.press("t  t")
+  expect player.sees("SIT. STAY.") and player.sees("Treats 1") and not player.sees("Heel!")
+  player.press("  t")
+  expect player.sees("Stopping") and player.sees("Treats 0") and player.sees("Heel! 18")
+}
+
+test "any pause holds the count of steps at heel" {
+  var player = Player.new(7)
+  player.press(" t")
+  match each(0..3) {
+    0 => player.press(" ")
+    1 => player.suspend()
+    else => for size in [(60, 20), (80, 24)] { player.resize(size) }
+  }
+
+  player.wait(50)
+  expect player.sees("SIT. STAY.") and player.sees("Heel! 18")
+  player.press(" ")
+  player.wait(1)
+  expect player.sees("Heel! 17")
+}
+
+test "a knot ends the heel, and the next walk starts afresh" {
+  var player = Player.new(7)
+  player.press(" taaaaaaaaa")
+  player.wait(20)
+  expect player.sees("WHAT A KNOT!") and not player.sees("Heel!") and player.gaps().size == 9
+  player.press("\r")
+  expect player.game.walk.street.seed == 8 and player.sees("Treats 1") and not player.sees("Heel!")
+}
+
+test "no smell is shown as being chased at heel" {
+  var player = Player.new(7)
+  player.press(" ")
+  player.walk_to(22)
+  for (keys, is_chased) in [("", true), ("t", false)] {
+    player.press(keys)
+    smells = Screen.new(player.look()).rows.flat_map(row => row.filter(cell => cell.glyph == '≈'))
+    expect smells.map(cell => cell.style.bold) == [is_chased]
+  }
+}
+
+test "the title card explains treats, and the bar names T and all the other keys" {
+  var player = Player.new(7)
+  for text in [
+    "THE VERY TALL DOG WALKER",
+    "Catch treats from balloons with your coat, face or hat.",
+    "T gives one: the dogs heel for 18 steps, undoing crossings.",
+    "Space: walkies!    Q: quit",
+  ] {
+    expect player.sees(text)
+  }
+
+  expect Screen.new(player.look()).line(23)
+    == " ↑↓ height  → tallest  ← lowest  ASDF over \u{2572}  ZXCV under \u{2571}  T treat  Space pause"
 }

@@ -167,7 +167,7 @@ test "the score card stays just as it is, whatever is pressed but Enter" (inputs
   }
 }
 
-type Action = pass(Gap, Way) | space | enter | wait
+type Action = pass(Gap, Way) | treat | space | enter | wait
 
 // Follows every leash through the crossings, as a player would by eye.
 fn slacks_by_name(braid: Braid) -> Map<Text, Int> {
@@ -250,6 +250,9 @@ fn expect_true_picture(frame: Frame, game: Game) {
   expect screen.line(0).words().list()[..8].join(" ")
     == "Blocks {blocks} Best {max(blocks, game.earlier_best)} Height {walk.height} of {9 - most}"
 
+  expect frame.text().contains(" Treats {walk.treats} ")
+  expect frame.text().contains("Heel!") == walk.is_at_heel()
+
   // Nothing else has the highlight.
   lit = screen.rows.sum(row => row.count(cell => cell.style.background == highlight))
   expect lit == leashes[tightest].cells.size
@@ -271,6 +274,7 @@ test "the leash with the least slack is highlighted on every screen" (
   for action in actions {
     match action {
       :pass(gap, way) => player.press("{keys.pass_key(gap, way)}")
+      :treat => player.press("t")
       :space => player.press(" ")
       :enter => player.press("\r")
       :wait => if player.game.phase() is :walking {

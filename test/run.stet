@@ -41,6 +41,10 @@ fn main() {
   terminal.add(" \x1b[C".bytes)
   wait_for(terminal, edit screen, "Height 9 of 9")
 
+  // Give the dogs the treat that a walk starts with.
+  terminal.add("t".bytes)
+  wait_for(terminal, edit screen, "Heel!")
+
   // Twist two leashes into a knot.
   terminal.add("a".repeat(20).bytes)
   wait_for(terminal, edit screen, "WHAT A KNOT!")
