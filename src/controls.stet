@@ -20,9 +20,6 @@ pub fn handle_keys(edit game: Game) {
   // Leashes are only passed by the key for that pair and that way.
   claim before Walk.pass(_, gap, way) { last is_letter_pressed(pass_key(gap, way)) returned true }
 
-  // Only T gives a treat.
-  claim before Walk.give_treat(_) { last is_letter_pressed('T') returned true }
-
   if game.phase() is :walking {
     steer(edit game.walk)
 

@@ -1,6 +1,6 @@
 // Proves that the game can be played, by playing it. The game itself runs none of this.
 import ./braid { least_slack_of }
-import ./crossing { Crossing }
+import ./crossing { Gap, Way }
 import ./dog { Dog }
 import ./street { Kind, Obstacle, lot_length }
 import ./street_view { advice }
@@ -69,9 +69,36 @@ pub fn gets_by(take walk: Walk, height: Height) -> Bool {
   walk.bumped == bumped
 }
 
-// Once a tag says ok, no run of passes and steps takes the walker to a height that bumps its
-// obstacle, unless new crossings pull the limit below what it needs. A move of none is a step.
-pub fn stays_clear(take walk: Walk, kind: Kind, moves: [Crossing?]) -> Bool {
+// Unless the walker bumps something, one treat undoes the six crossings nearest the dogs, or all
+// of them if there are fewer, and the heel is over after just 18 steps.
+pub fn undoes_six(take walk: Walk) -> Bool {
+  require walk.treats > 0 and not walk.is_at_heel() and not walk.is_knotted()
+
+  claim result
+
+  before = copy walk
+  walk.give_treat()
+  for taken in 0..18 {
+    invariant walk.heel_steps == 18 - taken and walk.distance == before.distance + taken
+    invariant walk.bumped == before.bumped and not walk.is_knotted()
+    invariant walk.braid.crossings
+      == before.braid.crossings[
+        ..max(before.braid.crossings.size - (walk.distance / 3 - before.distance / 3), 0)
+      ]
+
+    walk.step()
+    if walk.bumped != before.bumped { return true }
+  }
+
+  left = max(before.braid.crossings.size - 6, 0)
+  walk.braid.crossings == before.braid.crossings[..left] and not walk.is_at_heel()
+}
+
+pub type Move = pass(Gap, Way) | give_treat | step
+
+// Once a tag says ok, no run of passes, treats and steps takes the walker to a height that bumps
+// its obstacle, unless new crossings pull the limit below what it needs.
+pub fn stays_clear(take walk: Walk, kind: Kind, moves: [Move]) -> Bool {
   require advice(walk, kind) is :stay
 
   claim result
@@ -79,7 +106,12 @@ pub fn stays_clear(take walk: Walk, kind: Kind, moves: [Crossing?]) -> Bool {
   for move in moves {
     invariant advice(walk, kind) is :stay
 
-    if move is some(pass) { walk.pass(pass.gap, pass.way) } else { walk.step() }
+    match move {
+      :pass(gap, way) => walk.pass(gap, way)
+      :give_treat => walk.give_treat()
+      :step => walk.step()
+    }
+
     if walk.greatest_height() < kind.lowest { return true }
     if not kind.lowest <= walk.height <= kind.highest { return false }
   }

@@ -16,3 +16,9 @@ test "there's time to get from any height to any other" (seed: Int, from: Height
   for _ in 30..lot_length { walk.step() }
   expect gets_by(walk, to)
 }
+
+test "a treat can be given to dogs that have been neglected" (seed: Int) {
+  var walk = Walk.new(seed)
+  for _ in 0..lot_length { walk.step() }
+  expect undoes_six(walk)
+}

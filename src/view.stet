@@ -39,6 +39,12 @@ pub fn show(edit game: Game) {
       or (identical(game.walk, old game.walk) and game.earlier_best == old game.earlier_best)
   }
 
+  // The dogs only come to heel for a treat, and only T gives one.
+  claim if game.walk.heel_steps > old game.walk.heel_steps { Walk.give_treat called }
+  claim before Walk.give_treat(_) {
+    last ui.is_pressed(key) returned true and key is :char('t') | :char('T')
+  }
+
   // A step is only taken when its timer is due.
   claim before Walk.step(walk) { last ui.every("step", walk.pace()) returned true }
 
