@@ -30,13 +30,10 @@ None.
 - A bump startles the dogs into more crossings, and the walk goes on. An obstacle is bumped at most once. A bump's crossings never cancel one that's there, and they stop at a knot.
 - A wrong pass adds a crossing, and can tie the knot.
 - Only the nearest smell is chased, and none while the dogs are at heel. Its dog changes one lane at a time from wherever it is, going over or under by chance.
-- Each walk starts with one treat, and none is carried to the next.
-- A treat hangs at step 46 of every block, on a row from 5 to 9. The first block's is on row 6, and the others follow from the seed.
-- It's caught if it's 1 to 3 rows above the walker's height when that step is over, and it then leaves the street. One that's missed, or that there's no room for, floats past.
-- T puts the dogs at heel for the next 18 steps, even with no crossings. It does nothing if the pouch is empty, they're at heel already, or legs and leashes can't be moved.
-- At heel, at every third step of the walk, the two dogs in the crossing nearest their end step back across each other. The legs take up that slack from the next step.
-- A bump comes after any stepping back on its step. A bump or a knot ends the heel, and the treat isn't given back. A pause holds the count.
-- The screen always shows the pouch, and at heel the steps that are left. A hanging treat never hides a tag or a leash.
+- A caught treat leaves the street, and "Caught a treat!" shows for 20 steps. One that's missed, or that there's no room for, floats past and does no harm.
+- A hanging treat passes in front of the walker, and behind the leashes and the tags.
+- T spends a treat even with no crossings, and does nothing while legs and leashes can't be moved. A pause holds the count at heel, and a treat isn't given back if a bump or a knot ends it.
+- Dogs that step back really change lanes, and the legs take up that slack from the next step.
 - A player who uses treats well gets further than one who doesn't, and five keys a second still end in a knot.
 - A block is 120 steps. A step takes 100 ms at first, and 30 ms from block 40. Smells go from 4 a block to 15, and harder obstacles join in up to block 6. Every other block ends at a bus shelter.
 - A flood of hundreds of keys a second may slow the steps.

@@ -13,12 +13,15 @@ Each leash starts with 9 slack, and loses one for each crossing that it's in. Th
 
 The ◄ beside the ruler marks the height that you asked for, which your legs spring back to as slack returns. An obstacle's tag gives the heights that get by, and says ok when both that height and your present one do.
 
+In every block a treat hangs from a balloon, with the number of its row on it. You catch it if it's level with your coat, face or hat, 1 to 3 rows above your height, so `●═6═●` needs a height of 3 to 5. Your pouch holds three, and each walk starts with one. Give a treat, and the dogs are at heel for 18 steps: they chase no smells, and at every third step they undo the crossing nearest them. A bump ends that at once. The curb shows the pouch and the steps that are left.
+
 | Key | What it does |
 |-|-|
 | ↑ ↓ | One row taller or shorter |
 | → ← | As tall as the leashes allow, or all the way down |
 | A S D F | Pass the first, second, third or fourth leash **over** the one below it |
 | Z X C V | Pass it **under** |
+| T | Give the dogs a treat |
 | Space | Start, pause or go on |
 | Enter | Start another walk after a knot |
 | Q | Pause, and then quit |
@@ -44,14 +47,22 @@ These hold on every street and for every tangle.
 - Short of a knot, a pass is always made, and never moves a dog. Any such tangle comes undone with one pass for each crossing, if the dogs add no more.
 
 **A step**
-- At every third step, the dog whose smell is nearest moves one lane toward it, if that's within 14 steps and it isn't in that lane yet.
+- Unless the dogs are at heel, at every third step the dog whose smell is nearest moves one lane toward it, if that's within 14 steps and it isn't in that lane yet.
 - The walker then bumps an obstacle exactly when they're at it, at a height that doesn't get by, and haven't bumped it already. No obstacle is bumped twice.
 - A bump adds three crossings, none of which cancels, and stops early only at a knot. A step does nothing else to the crossings.
+
+**Treats and the heel**
+- Each block has a treat at its step 46, on a row from 5 to 9, and the first is on row 6. It's caught exactly when that step ends with it 1 to 3 rows above the walker's height, and there's room in the pouch.
+- The pouch starts each walk with one treat, gains one for each catch and loses one for each that's given. Nothing else changes it, and it never holds more than three.
+- Giving a treat puts the dogs at heel for 18 steps. With an empty pouch, at heel or after a knot, it does nothing. Each step counts one off, and only a bump or a knot ends it sooner.
+- At heel no smell is chased, and every third step undoes the crossing nearest the dogs, before any bump. With no bump and no pass, one treat undoes six crossings, or all of them if there are fewer.
+- Dogs at heel never tighten a leash, unless the walker bumps something.
+- The dogs only come to heel by T, so without it every step follows the rules under "A step", whatever is caught. That chance also falls as it did before there were treats is only tested.
 
 **Height**
 - The leash that's picked as the tightest has the least slack, and the walker is never taller than that.
 - At each step the legs move two rows toward the height that you want, unless they get there or that leash holds them back. So four steps are enough to get as tall as it has allowed during them.
-- Once the advice for an obstacle is ok, no passes or steps take the walker to a height that bumps it, unless you ask for another height or new crossings pull the limit below what it needs. That its tag shows this advice, and which way the arrows point, is only tested.
+- Once the advice for an obstacle is ok, no passes, treats or steps take the walker to a height that bumps it, unless you ask for another height or new crossings pull the limit below what it needs. That its tag shows this advice, and which way the arrows point, is only tested.
 
 **The end and the score**
 - The walk goes on until a leash has no slack. After that, no step or pass changes it, and the next walk has the next seed.
@@ -71,10 +82,10 @@ These hold on every street and for every tangle.
 The proofs stop at the game's state, and cover the calls that return. Indexes and arithmetic that aren't proved safe are checked as the game runs.
 
 ## What's only tested
-- **The screen.** The tests read whole screens as a player would. They compare the drawn crossings with the braid, at every length and while one slides, and follow each leash from the hand to its dog, checking its color, its label and the highlight. They also check the hints, the key instructions, the top bar, the height limit, the ruler's mark, the smells' lanes and colors, where an obstacle is drawn, and that its tag and picture show the heights that get by. They check that a tag stays whole until its obstacle is past, and that nothing but the highlight makes a band along a lane. The skyline isn't checked.
+- **The screen.** The tests read whole screens as a player would. They compare the drawn crossings with the braid, at every length and while one slides, and follow each leash from the hand to its dog, checking its color, its label and the highlight. They also check the hints, the key instructions, the top bar, the height limit, the ruler's mark, the smells' lanes and colors, where an obstacle is drawn, and that its tag and picture show the heights that get by. They check that a tag stays whole until its obstacle is past, and that nothing but the highlight makes a band along a lane. They check the pouch, the count at heel, a treat's row and column, the notice of a catch, and that a treat hides no tag or leash. The skyline isn't checked.
 - **The keys and the clock.** Which key does what, that steps are really taken at their times, and that a resize or Ctrl-Z reaches the game. The pauses and their cards are compared with a small model of the rules.
-- **What's left to chance.** Which obstacles and smells turn up, which way a dog goes, and where startled dogs cross. The least height that each obstacle needs is checked against its picture.
-- **The difficulty,** with simulated players of different speeds.
+- **What's left to chance.** Which obstacles and smells turn up, the rows of the later treats, which way a dog goes, and where startled dogs cross. Streets, and walks without T, are compared with ones that were recorded before there were treats. The least height that each obstacle needs is checked against its picture.
+- **The difficulty,** with simulated players of different speeds, with and without treats.
 - **The program itself:** `--seed`, the best score that's printed, suspending at Ctrl-Z, and putting the terminal back. test/run.stet plays a short walk on the built program.
 
 ## The code
@@ -83,7 +94,7 @@ The proofs stop at the game's state, and cover the calls that return. Indexes an
 | crossing, braid | Crossings, how they cancel, and slack |
 | leash_spec, walk_spec | What following a leash and taking a step mean, for the proofs |
 | fairness | Proofs that play the game, to show that it can be played |
-| dog, street | The dogs, and the obstacles and smells that a seed gives |
+| dog, street | The dogs, and the obstacles, smells and treats that a seed gives |
 | walk, game | One walk, and a sitting of several |
 | keys, controls | What each key does |
 | view, the `_view` files, obstacle_art, canvas | The screen |
