@@ -1,14 +1,16 @@
 # Notes
 
 ## Open questions about the spec
-None.
+- What should Backspace do if the dogs have moved since the pass? Its ticket asks for just the tangle that there was before, with no time limit, but that would wipe out the dogs' crossings and move the dogs, against rules 1 and 5. So only the pass is taken back, and what the dogs did stays. Two things follow, and Backspace could do nothing in either case instead:
+  - If the dogs have already undone the pass's crossing, by a swerve or at heel, putting the hand back in order crosses those two leashes again.
+  - If a crossing that comes back takes a leash's last slack, it ties the knot, as a wrong pass would.
 
 ## Rules that must always hold
 1. Every crossing is kept, in order, until it cancels. It cancels only against its opposite, with no blocking crossing between them, and then it always does.
 2. A leash loses one slack for each crossing that it's in, and gets it back when that crossing is undone.
 3. I'm never taller than the leash with the least slack allows, and I can always get that tall.
 4. The leash with the least slack is always highlighted.
-5. Any tangle short of a knot can be undone with my keys, and passing leashes never moves a dog.
+5. Any tangle short of a knot can be undone with my keys, and passing leashes, or taking a pass back, never moves a dog.
 6. The walk ends when a leash runs out of slack, and only then. My score is the whole blocks covered by then.
 7. The street is fair: every obstacle can be passed at some height, and there's time to get there from the last one. That time is counted in steps, since the speed is meant to end a good player's walk.
 8. While a tag says ok, untangling never takes me to a height that bumps its obstacle.
@@ -16,7 +18,9 @@ None.
 10. Between going on from a pause and the next pause by Space, Esc or Q, I walk at least 20 steps.
 11. Dogs at heel never tighten a leash, unless I bump something.
 12. My pouch holds exactly the treat that I started with, plus those caught, less those given, and never more than three.
-13. A walk in which I never press T goes just as it did before there were treats, crossing for crossing.
+13. A walk in which I never press T or Backspace goes just as it did before there were treats, crossing for crossing.
+14. A pass is taken back once at most, and never in a later walk.
+15. Backspace never changes my score, my pouch or the height that I asked for.
 
 ## Other rules that a player would notice
 - The dogs cross the leashes at their end, and the player passes them at the hand, so the oldest crossings come undone first.
@@ -29,6 +33,8 @@ None.
 - A crossing that lowers the limit pulls the walker down at once, even on top of an obstacle.
 - A bump startles the dogs into more crossings, and the walk goes on. An obstacle is bumped at most once. A bump's crossings never cancel one that's there, and they stop at a knot.
 - A wrong pass adds a crossing, and can tie the knot.
+- Backspace takes back the last pass, however long ago it was, and only when a pass could be made. If the dogs haven't moved since, the crossings, the slack and the hand's order are just what they were. The legs behave as after any pass.
+- A terminal may send either 127 or 8 for Backspace, so Ctrl-H takes back a pass too.
 - Only the nearest smell is chased, and none while the dogs are at heel. Its dog changes one lane at a time from wherever it is, going over or under by chance.
 - A caught treat leaves the street, and "Caught a treat!" shows for 20 steps. One that's missed, or that there's no room for, floats past and does no harm.
 - A hanging treat passes in front of the walker, and behind the leashes and the tags.
