@@ -33,6 +33,8 @@ pub type Walk {
   pub readonly street: Street,
   rng: random.Rng,
   pub readonly braid: Braid = Braid.new(),
+  // The braid with all of the dogs' moves but not the last pass, while that can be taken back.
+  pub readonly without_last_pass: Braid? = none,
   // The number of steps so far.
   pub readonly distance: Size = 0,
   // The length of the legs, in rows.
@@ -186,7 +188,18 @@ pub fn Walk.pass(edit self, gap: Gap, way: Way) {
     @last_crossing_at = none
   }
 
+  @without_last_pass = @braid
   @braid.pass(gap, way)
+  @height = min(@height, @braid.least_slack())
+  if @braid.least_slack() == 0 { @heel_steps = 0 }
+}
+
+// Whatever the dogs have done since the pass stays done.
+pub fn Walk.take_back_pass(edit self) {
+  if @is_knotted() { return }
+  restored = @without_last_pass.take() else return
+  if restored.crossings.last() != @braid.crossings.last() { @last_crossing_at = none }
+  @braid = restored
   @height = min(@height, @braid.least_slack())
   if @braid.least_slack() == 0 { @heel_steps = 0 }
 }
@@ -323,6 +336,7 @@ fn Walk.step_back(edit self) {
   nearest = @braid.crossings.last() else return
   @last_crossing_at = none
   @braid.cross_dogs(nearest.opposite())
+  if edit @without_last_pass is some(other) { other.cross_dogs(nearest.opposite()) }
 }
 
 // An obstacle counts only once, however long the walker scrapes along it.
@@ -374,5 +388,6 @@ fn Walk.cross_dogs(edit self, added: Crossing) {
 
   @last_crossing_at = if @braid.undone_by_dogs(added) is none { @distance } else { none }
   @braid.cross_dogs(added)
+  if edit @without_last_pass is some(other) { other.cross_dogs(added) }
   @height = min(@height, @braid.least_slack())
 }

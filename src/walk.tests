@@ -282,3 +282,114 @@ test "the pouch and the heel agree with a tally, and no leash tightens at heel" 
     expect walk.heel_steps == if walk.is_knotted() { 0 } else { max(heel_until - walk.distance, 0) }
   }
 }
+
+test "a pass that's taken back at once leaves the braid just as it was" (
+  earlier: List<Crossing>,
+  slip: Crossing,
+) {
+  var walk = Walk.new(1)
+  for each in earlier {
+    if walk.greatest_height() > 2 { walk.pass(each.gap, each.way) }
+  }
+
+  before = walk.braid
+  walk.pass(slip.gap, slip.way)
+  for _ in 0..2 {
+    walk.take_back_pass()
+    expect walk.braid == before
+  }
+}
+
+// Takes a step that ties no knot, and works out which crossings the dogs made in it.
+fn Walk.watch_step(edit self) -> List<Crossing> {
+  before = copy self
+  @step()
+  calm = @braid.crossings.size - if @bumped == before.bumped { 0 } else { 3 }
+  var made = List<Crossing>()
+  for gap in 0..4 {
+    for way in Way.all {
+      var tried = copy before.braid
+      tried.cross_dogs(Crossing { gap, way })
+      if tried.crossings == @braid.crossings[..calm] { made.push(Crossing { gap, way }) }
+    }
+  }
+
+  made + @braid.crossings[calm..]
+}
+
+test "swerves and bumps since the pass are kept, in order" (seed: Int, slip: Crossing, steps: u8) {
+  var walk = Walk.new(seed), by_dogs = Braid.new()
+  walk.pass(slip.gap, slip.way)
+
+  // A swerve and a bump can take four slack between them.
+  while walk.distance < steps and walk.greatest_height() > 4 {
+    for made in walk.watch_step() { by_dogs.cross_dogs(made) }
+  }
+
+  walk.take_back_pass()
+  expect walk.braid == by_dogs
+}
+
+fn Walk.lanes(self) -> List<Int> { Dog.all.map(dog => Int(@braid.lane_of(dog))) }
+
+test "if dogs at heel have undone the pass's crossing, they stay where they stepped" {
+  var walk = Walk.new(7)
+  walk.pass(0, :over)
+  walk.give_treat()
+  walk.take_steps(3)
+  expect walk.braid.crossings == [] and walk.lanes() == [1, 0, 2, 3, 4]
+  walk.take_back_pass()
+  expect walk.braid.dogs == Braid.new().dogs and walk.lanes() == [1, 0, 2, 3, 4]
+  expect walk.braid.crossings == [Crossing { gap: 0, way: :over }] and walk.heel_steps == 15
+}
+
+test "a crossing that comes back ties the knot, if the dogs have used up its slack" {
+  // Mabel and Ziggy cross at step 18, the same way as these twists.
+  var scout = Walk.new(7), walk = Walk.new(7)
+  scout.take_steps(18)
+  [swerve] = scout.braid.crossings else panic("there's one crossing")
+  for _ in 0..8 { walk.pass(swerve.gap, swerve.opposite().way) }
+  walk.undo_nearest()
+  walk.take_steps(18)
+  walk.give_treat()
+  expect walk.greatest_height() == 1 and walk.is_at_heel()
+  walk.take_back_pass()
+  expect walk.is_knotted() and walk.height == 0 and not walk.is_at_heel()
+}
+
+type Fumble = pass(Crossing) | unpick | take_back | treat | steps(u8)
+
+// Crossings at separate gaps slide past each other, so this is the order that can't change.
+fn order_in_each_lane(braid: Braid) -> List<List<Crossing>> {
+  List.filled_by(5, lane => braid.crossings.filter(each => each.touches(lane)))
+}
+
+test "whatever came between, taking a pass back once is like making the opposite pass" (
+  seed: Int,
+  fumbles: List<Fumble>,
+) {
+  var walk = Walk.new(seed), last_pass: Crossing? = none
+  for fumble in fumbles {
+    match fumble {
+      :pass(pass) => {
+        last_pass = pass
+        walk.pass(pass.gap, pass.way)
+      }
+      :unpick => {
+        last_pass = walk.braid.crossings.first() else last_pass
+        walk.undo_nearest()
+      }
+      :take_back => {
+        var by_hand = copy walk
+        if last_pass.take() is some(pass) { by_hand.pass(pass.gap, pass.opposite().way) }
+        walk.take_back_pass()
+        expect order_in_each_lane(walk.braid) == order_in_each_lane(by_hand.braid)
+        expect walk.braid.dogs == by_hand.braid.dogs and walk.height == by_hand.height
+        expect walk.heel_steps == by_hand.heel_steps
+        expect walk.last_crossing_at == by_hand.last_crossing_at
+      }
+      :treat => walk.give_treat()
+      :steps(count) => walk.take_steps(count % 30)
+    }
+  }
+}
