@@ -59,11 +59,17 @@ fn steer(edit walk: Walk) {
   if ui.is_pressed(:right) { walk.reach_for(full_slack) }
   if ui.is_pressed(:left) { walk.reach_for(1) }
   if is_letter_pressed('T') { walk.give_treat() }
+  if is_backspace_pressed() { walk.take_back_pass() }
   for gap in 0..lane_count - 1 {
     for way in Way.all {
       if is_letter_pressed(pass_key(gap, way)) { walk.pass(gap, way) }
     }
   }
+}
+
+// Most terminals send 127 for Backspace. The others send 8, which is read as Ctrl-H.
+fn is_backspace_pressed() -> Bool {
+  ui.is_pressed(:backspace) or ui.is_pressed(:char('h'), mods: :ctrl)
 }
 
 // Caps Lock makes no difference.

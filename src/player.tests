@@ -23,6 +23,12 @@ pub fn Player.press(edit self, keys: Str) {
   _ = @look()
 }
 
+pub fn Player.expect_ignored(edit self, keys: Str) {
+  before = @look().text()
+  @press(keys)
+  expect @look().text() == before
+}
+
 // A real resize is drawn at once, without waiting for the timer.
 pub fn Player.resize(edit self, size: (Int, Int)) {
   @session.resize(size)
@@ -41,6 +47,11 @@ pub fn Player.wait(edit self, steps: Int) {
   for _ in 0..steps { @let_pass(@game.walk.pace()) }
 }
 
+pub fn Player.walk_to(edit self, distance: Int) {
+  @wait(distance - @game.walk.distance)
+  expect @game.walk.distance == distance
+}
+
 pub fn Player.let_pass(edit self, time: Duration) {
   @session.advance(time)
   _ = @look()
@@ -49,6 +60,7 @@ pub fn Player.let_pass(edit self, time: Duration) {
 // A key, or so many milliseconds without one.
 pub type Input =
   | pass(Gap, Way)
+  | take_back
   | taller
   | shorter
   | tallest
@@ -63,6 +75,7 @@ pub type Input =
 pub fn Player.give(edit self, input: Input) {
   match input {
     :pass(gap, way) => @press("{keys.pass_key(gap, way)}")
+    :take_back => @press(backspace)
     :taller => @press(up)
     :shorter => @press(down)
     :tallest => @press(right)
@@ -80,3 +93,4 @@ pub const up = "\x1b[A"
 pub const down = "\x1b[B"
 pub const right = "\x1b[C"
 pub const left = "\x1b[D"
+pub const backspace = "\x7f"

@@ -5,11 +5,6 @@ import ./fairness { perfect_walk, untangled }
 import ./onlooker { Screen, SeenTreat }
 import ./player { Player, right, up }
 
-fn Player.walk_to(edit self, distance: Int) {
-  @wait(distance - @game.walk.distance)
-  expect @game.walk.distance == distance
-}
-
 // Whether any of a bone shows on the walker's side of the street.
 fn Player.sees_bone(edit self) -> Bool {
   screen = Screen.new(@look())
@@ -155,12 +150,6 @@ test "one treat undoes six crossings, and the legs spring back up" {
   player.walk_to(19)
   expect player.sees("Height 7 of 7") and player.sees("Treats 0")
   player.expect_ignored("t")
-}
-
-fn Player.expect_ignored(edit self, keys: Str) {
-  before = @look().text()
-  @press(keys)
-  expect @look().text() == before
 }
 
 test "I can unpick my end while the dogs unpick theirs" {

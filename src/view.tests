@@ -4,7 +4,7 @@ import ./crossing { Crossing, Gap, Way }
 import ./fairness { perfect_walk }
 import ./keys
 import ./onlooker { Screen }
-import ./player { Input, Player, right }
+import ./player { Input, Player, backspace, right }
 import ./walk { Walk }
 
 fn row_with(frame: Frame, text: Str) -> Size? {
@@ -167,7 +167,7 @@ test "the score card stays just as it is, whatever is pressed but Enter" (inputs
   }
 }
 
-type Action = pass(Gap, Way) | treat | space | enter | wait
+type Action = pass(Gap, Way) | take_back | treat | space | enter | wait
 
 // Follows every leash through the crossings, as a player would by eye.
 fn slacks_by_name(braid: Braid) -> Map<Text, Int> {
@@ -274,6 +274,7 @@ test "the leash with the least slack is highlighted on every screen" (
   for action in actions {
     match action {
       :pass(gap, way) => player.press("{keys.pass_key(gap, way)}")
+      :take_back => player.press(backspace)
       :treat => player.press("t")
       :space => player.press(" ")
       :enter => player.press("\r")
