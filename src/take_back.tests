@@ -150,3 +150,22 @@ test "a knot isn't taken back, and the next walk has no pass to take back" {
   player.expect_ignored(backspace)
   expect player.game.walk.street.seed == 8 and player.crossings() == []
 }
+
+test "the title card explains Backspace, and all of it fits in 80 by 24" {
+  var player = Player.new(7)
+  for line in [
+    "THE VERY TALL DOG WALKER",
+    "Stride over what stands in your way, and duck what hangs.",
+    "Each crossing uses up slack, and the tightest leash limits",
+    "your height. Run out of slack and it all ends in a knot.",
+    "A S D F pass a leash over the next, which undoes a \u{2572}",
+    "Z X C V pass it under the next one, which undoes a \u{2571}",
+    "Start with the crossings nearest your hand.",
+    "Backspace takes back your last pass.",
+    "Catch treats from balloons with your coat, face or hat.",
+    "T gives one: the dogs heel for 18 steps, undoing crossings.",
+    "Space: walkies!    Q: quit",
+  ] {
+    expect player.sees(line)
+  }
+}

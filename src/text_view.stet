@@ -44,10 +44,10 @@ fn card_lines(game: Game) -> List<Text> {
       "Stride over what stands in your way, and duck what hangs.",
       "Each crossing uses up slack, and the tightest leash limits",
       "your height. Run out of slack and it all ends in a knot.",
-      "",
       "A S D F pass a leash over the next, which undoes a {falling}",
       "Z X C V pass it under the next one, which undoes a {rising}",
       "Start with the crossings nearest your hand.",
+      "Backspace takes back your last pass.",
       "Catch treats from balloons with your coat, face or hat.",
       "T gives one: the dogs heel for {heel_length} steps, undoing crossings.",
       "",
