@@ -199,6 +199,7 @@ pub fn Braid.pass(edit self, gap: Gap, way: Way) {
   claim (any i in 0..before.size { cancels_from_hand(before, i, added) })
     or @crossings == [added] + before
   claim @crossings == after_pass(before, gap, way)
+  claim are_a_pass_apart(before, @crossings)
 
   // The nearest crossing can always be undone, so no tangle is stuck.
   claim if before.first() == some(Crossing { gap, way }) { @crossings == before[1..] }
@@ -220,4 +221,108 @@ pub fn Braid.pass(edit self, gap: Gap, way: Way) {
   }
 
   @dogs.swap(gap, gap + 1)
+}
+
+// Whether `shorter` is `longer` without the crossing at this index, which the hand can reach.
+spec fn lacks(shorter: [Crossing], longer: [Crossing], index: Int) -> Bool {
+  0 <= index < longer.size
+    and is_clear(longer, 0, index, longer[index].gap)
+    and shorter == longer[..index] + longer[index + 1..]
+}
+
+// Whether a pass that undoes a crossing turns `longer` into `shorter`.
+pub spec fn unpicks_to(longer: [Crossing], shorter: [Crossing]) -> Bool {
+  any index in 0..longer.size { lacks(shorter, longer, index) }
+}
+
+// Whether these have the same crossings in the same order, but for one that the hand can reach.
+pub spec fn are_a_pass_apart(a: [Crossing], b: [Crossing]) -> Bool {
+  unpicks_to(a, b) or unpicks_to(b, a)
+}
+
+// Braids that are a pass apart stay so if the dogs make the same move in both.
+pub proof fn stay_a_pass_apart(a: [Crossing], b: [Crossing], added: Crossing) {
+  require are_a_pass_apart(a, b)
+
+  claim are_a_pass_apart(after_dogs(a, added), after_dogs(b, added))
+
+  spec goal = are_a_pass_apart(after_dogs(a, added), after_dogs(b, added))
+  prove every i in 0..a.size {
+    if lacks(b, a, i) { goal }
+  } by {
+    both_crossed(b, a, i, added)
+  }
+
+  prove every i in 0..b.size {
+    if lacks(a, b, i) { goal }
+  } by {
+    both_crossed(a, b, i, added)
+  }
+}
+
+proof fn both_crossed(shorter: [Crossing], longer: [Crossing], index: Int, added: Crossing) {
+  require lacks(shorter, longer, index)
+
+  spec from_shorter = after_dogs(shorter, added)
+  spec from_longer = after_dogs(longer, added)
+  claim are_a_pass_apart(from_shorter, from_longer)
+
+  if range_list(0, longer.size).find_where(i => cancels_from_dogs(longer, i, added))
+      is some(undone) {
+    if undone == index {
+      // The dogs undo the very crossing that the shorter lacks, so that one becomes the longer.
+      prove lacks(from_longer, from_shorter, shorter.size)
+    } else if undone < index {
+      prove cancels_from_dogs(shorter, undone, added)
+      prove from_shorter == shorter[..undone] + shorter[undone + 1..]
+      prove lacks(from_shorter, from_longer, index - 1)
+    } else {
+      prove cancels_from_dogs(shorter, undone - 1, added)
+      prove from_shorter == shorter[..undone - 1] + shorter[undone..]
+      prove lacks(from_shorter, from_longer, index)
+    }
+  } else {
+    prove every i in 0..shorter.size { not cancels_from_dogs(shorter, i, added) } by {
+      spec in_longer = if i < index { i } else { i + 1 }
+      prove range_list(0, longer.size)[in_longer] == in_longer
+      prove not cancels_from_dogs(longer, in_longer, added)
+      prove every later in index + 1..longer.size { longer[later] == shorter[later - 1] }
+      cases i < index
+    }
+
+    prove from_shorter == shorter + [added]
+    prove lacks(from_shorter, from_longer, index)
+  }
+}
+
+// One pass is worth one slack at most.
+pub proof fn slack_is_close(a: [Crossing], b: [Crossing]) {
+  require are_a_pass_apart(a, b)
+
+  claim (least_slack_of(a) - least_slack_of(b)).abs() <= 1
+
+  spec goal = (least_slack_of(a) - least_slack_of(b)).abs() <= 1
+  prove every i in 0..a.size {
+    if lacks(b, a, i) { goal }
+  } by {
+    frees_one(b, a, i)
+  }
+
+  prove every i in 0..b.size {
+    if lacks(a, b, i) { goal }
+  } by {
+    frees_one(a, b, i)
+  }
+}
+
+proof fn frees_one(shorter: [Crossing], longer: [Crossing], index: Int) {
+  require lacks(shorter, longer, index)
+
+  claim 0 <= least_slack_of(shorter) - least_slack_of(longer) <= 1
+
+  prove every handle in 0..lane_count {
+    moves_handles(longer, shorter, longer[index].gap, handle)
+  } by {
+    leash_spec.slides_to_hand(longer, index, handle)
+  }
 }

@@ -1,6 +1,6 @@
 // One walk, from the first step to the knot.
 import random
-import ./braid { Braid, after_dogs, after_pass, full_slack, least_slack_of }
+import ./braid { Braid, after_dogs, after_pass, are_a_pass_apart, full_slack, least_slack_of }
 import ./crossing { Crossing, Gap, Way, lane_count }
 import ./dog { Dog }
 import ./street { Obstacle, Smell, Street, Treat, block_length }
@@ -68,6 +68,11 @@ pub type Walk {
   claim if @caught is some(treat) { treat.distance <= @distance }
   // A knot ends the heel.
   claim 0 <= @heel_steps <= 18 and (@heel_steps == 0 or least_slack_of(@braid.crossings) > 0)
+  // Leaving the last pass out adds or removes one crossing, keeps all the others and moves no dog.
+  claim if @without_last_pass is some(other) { are_a_pass_apart(other.crossings, @braid.crossings) }
+  claim if @without_last_pass is some(other) {
+    every dog: Dog { other.lane_of(dog) == @braid.lane_of(dog) }
+  }
   // The pouch gains one for each catch and loses one for each heel, and nothing else changes it.
   claim every method {
     @treats
@@ -88,6 +93,7 @@ pub fn Walk.new(seed: Int) -> Walk {
   claim result.street.seed == seed and result.distance == 0 and result.bumped is none
   claim result.braid.crossings == [] and result.height == 1 and result.wanted_height == 1
   claim result.treats == 1 and result.caught is none and result.heel_steps == 0
+  claim result.without_last_pass is none
 
   Walk { street: Street { seed }, rng: random.new(seed) }
 }
@@ -180,6 +186,9 @@ pub fn Walk.pass(edit self, gap: Gap, way: Way) {
   claim @wanted_height == old @wanted_height and @bumped == old @bumped
   claim @treats == old @treats and @caught == old @caught
 
+  // It's this pass that can now be taken back.
+  claim if not (old self).is_knotted() { @without_last_pass == old @braid }
+
   // A pass only ends the heel by tying the knot.
   claim @heel_steps == if @is_knotted() { 0 } else { old @heel_steps }
 
@@ -196,8 +205,28 @@ pub fn Walk.pass(edit self, gap: Gap, way: Way) {
 
 // Whatever the dogs have done since the pass stays done.
 pub fn Walk.take_back_pass(edit self) {
+  // Short of a knot, the last pass is always taken back, and then there's none left to take back.
+  claim if old @without_last_pass is some(other) and not (old self).is_knotted() {
+    @braid == other and @without_last_pass is none
+  } else {
+    identical(self, old self)
+  }
+
+  // No dog moves, and just one crossing comes or goes, however many the dogs have made since.
+  claim every dog: Dog { @braid.lane_of(dog) == (old @braid).lane_of(dog) }
+  claim identical(self, old self) or are_a_pass_apart(@braid.crossings, old @braid.crossings)
+
+  // It costs nothing, and gives nothing back.
+  claim @distance == old @distance and @wanted_height == old @wanted_height
+  claim @treats == old @treats and @caught == old @caught and @bumped == old @bumped
+
+  // The legs and the heel fare as they do in a pass.
+  claim @height == min(old @height, least_slack_of(@braid.crossings))
+  claim @heel_steps == if @is_knotted() { 0 } else { old @heel_steps }
+
   if @is_knotted() { return }
   restored = @without_last_pass.take() else return
+  proof braid.slack_is_close(restored.crossings, @braid.crossings)
   if restored.crossings.last() != @braid.crossings.last() { @last_crossing_at = none }
   @braid = restored
   @height = min(@height, @braid.least_slack())
@@ -238,6 +267,11 @@ pub fn Walk.step(edit self) {
   }
 
   claim @braid.dogs == old @braid.dogs
+
+  // A step isn't a pass, and doesn't forget one. What Backspace brings back only changes if the
+  // dogs change the braid, and even then the hand's order doesn't.
+  claim @without_last_pass?.dogs == (old @without_last_pass)?.dogs
+  claim if @braid.crossings == old @braid.crossings { @without_last_pass == old @without_last_pass }
 
   // A step never undoes more than one crossing, and only a bump makes more than one.
   spec count = old @braid.crossings.size
@@ -318,6 +352,8 @@ fn Walk.chase_smell(edit self) {
 
   claim least_slack_of(@braid.crossings) >= least_slack_of(old @braid.crossings) - 1
   claim @height == min(old @height, least_slack_of(@braid.crossings))
+  claim @without_last_pass?.dogs == (old @without_last_pass)?.dogs
+  claim if @braid.crossings == old @braid.crossings { @without_last_pass == old @without_last_pass }
 
   smell = @chased_smell() else return
   lane = @braid.lane_of(smell.dog)
@@ -332,11 +368,16 @@ fn Walk.step_back(edit self) {
   spec before = old @braid.crossings
   claim @braid.crossings == before[..max(before.size - 1, 0)] and @height == old @height
   claim every handle in 0..lane_count { @braid.slack(handle) >= (old @braid).slack(handle) }
+  claim @without_last_pass?.dogs == (old @without_last_pass)?.dogs
 
   nearest = @braid.crossings.last() else return
   @last_crossing_at = none
+  if edit @without_last_pass is some(other) {
+    proof braid.stay_a_pass_apart(other.crossings, @braid.crossings, nearest.opposite())
+    other.cross_dogs(nearest.opposite())
+  }
+
   @braid.cross_dogs(nearest.opposite())
-  if edit @without_last_pass is some(other) { other.cross_dogs(nearest.opposite()) }
 }
 
 // An obstacle counts only once, however long the walker scrapes along it.
@@ -355,6 +396,7 @@ fn Walk.bump(edit self, obstacle: Obstacle) {
   // It adds three crossings, none of which cancels, and stops at a knot.
   claim is_startled(old @braid.crossings, @braid.crossings)
   claim @bumped == obstacle and @heel_steps == 0 and @braid.dogs == old @braid.dogs
+  claim @without_last_pass?.dogs == (old @without_last_pass)?.dogs
 
   // A bump never loosens the tightest leash.
   claim least_slack_of(@braid.crossings) <= least_slack_of(old @braid.crossings)
@@ -385,9 +427,14 @@ fn Walk.cross_dogs(edit self, added: Crossing) {
   claim @braid.crossings == after_dogs(old @braid.crossings, added)
   claim least_slack_of(@braid.crossings) >= least_slack_of(old @braid.crossings) - 1
   claim @height == min(old @height, least_slack_of(@braid.crossings))
+  claim @without_last_pass?.dogs == (old @without_last_pass)?.dogs
 
   @last_crossing_at = if @braid.undone_by_dogs(added) is none { @distance } else { none }
+  if edit @without_last_pass is some(other) {
+    proof braid.stay_a_pass_apart(other.crossings, @braid.crossings, added)
+    other.cross_dogs(added)
+  }
+
   @braid.cross_dogs(added)
-  if edit @without_last_pass is some(other) { other.cross_dogs(added) }
   @height = min(@height, @braid.least_slack())
 }
