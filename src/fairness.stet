@@ -94,10 +94,10 @@ pub fn undoes_six(take walk: Walk) -> Bool {
   walk.braid.crossings == before.braid.crossings[..left] and not walk.is_at_heel()
 }
 
-pub type Move = pass(Gap, Way) | give_treat | step
+pub type Move = pass(Gap, Way) | take_back_pass | give_treat | step
 
-// Once a tag says ok, no run of passes, treats and steps takes the walker to a height that bumps
-// its obstacle, unless new crossings pull the limit below what it needs.
+// Once a tag says ok, no run of these moves takes the walker to a height that bumps its obstacle,
+// unless new crossings pull the limit below what it needs.
 pub fn stays_clear(take walk: Walk, kind: Kind, moves: [Move]) -> Bool {
   require advice(walk, kind) is :stay
 
@@ -108,6 +108,7 @@ pub fn stays_clear(take walk: Walk, kind: Kind, moves: [Move]) -> Bool {
 
     match move {
       :pass(gap, way) => walk.pass(gap, way)
+      :take_back_pass => walk.take_back_pass()
       :give_treat => walk.give_treat()
       :step => walk.step()
     }

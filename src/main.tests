@@ -45,6 +45,15 @@ test "two Qs quit at once, even if the first has to wait to pause" {
   expect Stdout.out.contains("Stopping")
 }
 
+test "either code for Backspace reaches the game from the terminal" {
+  run_as_written()
+  key = each("\x7f", "\x08", "")
+  Env.arguments = ["--seed", "7"]
+  Stdin.after(1s, " aaaaaaaa{key}a")
+  Stdin.after(1500ms, "\x03")
+  expect main() == 130 and Stdout.out.contains("KNOT!") == key.is_empty()
+}
+
 test "the seed chooses the street" {
   run_as_written()
   (seed, starts_with_shelter) = each(("1", false), ("3", true))

@@ -45,6 +45,12 @@ pub fn show(edit game: Game) {
     last ui.is_pressed(key) returned true and key is :char('t') | :char('T')
   }
 
+  // Only Backspace takes a pass back, by one of its two codes.
+  claim before Walk.take_back_pass(_) {
+    last ui.is_pressed(key, mods) returned true
+      and (key, mods) is (:backspace, :plain) | (:char('h'), :ctrl)
+  }
+
   // A step is only taken when its timer is due.
   claim before Walk.step(walk) { last ui.every("step", walk.pace()) returned true }
 
