@@ -253,6 +253,7 @@ pub proof fn stay_a_pass_apart(a: [Crossing], b: [Crossing], added: Crossing) {
     both_crossed(b, a, i, added)
   }
 
+  // Otherwise it's b that has the extra crossing.
   prove every i in 0..b.size {
     if lacks(a, b, i) { goal }
   } by {
@@ -260,6 +261,7 @@ pub proof fn stay_a_pass_apart(a: [Crossing], b: [Crossing], added: Crossing) {
   }
 }
 
+// The cases are by which crossing of the longer the dogs undo, if any.
 proof fn both_crossed(shorter: [Crossing], longer: [Crossing], index: Int, added: Crossing) {
   require lacks(shorter, longer, index)
 
@@ -308,6 +310,7 @@ pub proof fn slack_is_close(a: [Crossing], b: [Crossing]) {
     frees_one(b, a, i)
   }
 
+  // Otherwise it's b that has the extra crossing.
   prove every i in 0..b.size {
     if lacks(a, b, i) { goal }
   } by {
