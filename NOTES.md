@@ -33,8 +33,7 @@
 - A crossing that lowers the limit pulls the walker down at once, even on top of an obstacle.
 - A bump startles the dogs into more crossings, and the walk goes on. An obstacle is bumped at most once. A bump's crossings never cancel one that's there, and they stop at a knot.
 - A wrong pass adds a crossing, and can tie the knot.
-- Backspace takes back the last pass, however long ago it was, and only when a pass could be made. If the dogs haven't moved since, the crossings, the slack and the hand's order are just what they were. The legs behave as after any pass.
-- A terminal may send either 127 or 8 for Backspace, so Ctrl-H takes back a pass too.
+- Backspace works just when passes do, which includes while the screen says "Stopping". A crossing that it brings back appears in its place, without sliding.
 - Only the nearest smell is chased, and none while the dogs are at heel. Its dog changes one lane at a time from wherever it is, going over or under by chance.
 - A caught treat leaves the street, and "Caught a treat!" shows for 20 steps. One that's missed, or that there's no room for, floats past and does no harm.
 - A hanging treat passes in front of the walker, and behind the leashes and the tags.

@@ -21,10 +21,13 @@ In every block a treat hangs from a balloon, with the number of its row on it. Y
 | → ← | As tall as the leashes allow, or all the way down |
 | A S D F | Pass the first, second, third or fourth leash **over** the one below it |
 | Z X C V | Pass it **under** |
+| Backspace | Take back your last pass |
 | T | Give the dogs a treat |
 | Space | Start, pause or go on |
 | Enter | Start another walk after a knot |
 | Q | Pause, and then quit |
+
+Backspace works once for each pass, however long ago that was, and only for the last one. It puts the crossings, the slack and the order in your hand back as they were. If the dogs have moved since, what they did stays done, so it's like making the opposite pass, and can even tie the knot.
 
 Pauses are 20 steps apart. If you ask for one sooner, the screen says "Stopping", and the walk pauses just after the 20th step.
 
@@ -46,6 +49,13 @@ These hold on every street and for every tangle.
 - A leash's slack is 9 less the crossings that it's in. A move changes the slack of just the two leashes in it, by one.
 - Short of a knot, a pass is always made, and never moves a dog. Any such tangle comes undone with one pass for each crossing, if the dogs add no more.
 
+**Taking a pass back**
+- Short of a knot, taking back the last pass always puts the leashes back in their old order in the hand. If the dogs haven't moved since, the crossings and the slack are just what they were too.
+- Whatever the dogs have done, it moves no dog. It adds or removes one crossing that the hand can reach, and all the others stay, in order. Which way that crossing goes, and where it lies, once the dogs have moved is only tested.
+- A pass is taken back once at most, and a new walk has none to take back. Steps, treats and changes of height neither count as passes nor forget the last one, and nor does a pause.
+- It never changes the distance, the score, the pouch or the height that you asked for. A lower limit pulls the walker down at once.
+- Only Backspace takes a pass back, or Ctrl-H, which some terminals send for it. That the key always does so while passes work, and does nothing else, is only tested.
+
 **A step**
 - Unless the dogs are at heel, at every third step the dog whose smell is nearest moves one lane toward it, if that's within 14 steps and it isn't in that lane yet.
 - The walker then bumps an obstacle exactly when they're at it, at a height that doesn't get by, and haven't bumped it already. No obstacle is bumped twice.
@@ -55,17 +65,17 @@ These hold on every street and for every tangle.
 - Each block has a treat at its step 46, on a row from 5 to 9, and the first is on row 6. It's caught exactly when that step ends with it 1 to 3 rows above the walker's height, and there's room in the pouch.
 - The pouch starts each walk with one treat, gains one for each catch and loses one for each that's given. Nothing else changes it, and it never holds more than three.
 - Giving a treat puts the dogs at heel for 18 steps. With an empty pouch, at heel or after a knot, it does nothing. Each step counts one off, and only a bump or a knot ends it sooner.
-- At heel no smell is chased, and every third step undoes the crossing nearest the dogs, before any bump. With no bump and no pass, one treat undoes six crossings, or all of them if there are fewer.
+- At heel no smell is chased, and every third step undoes the crossing nearest the dogs, before any bump. With no bump, and no pass made or taken back, one treat undoes six crossings, or all of them if there are fewer.
 - Dogs at heel never tighten a leash, unless the walker bumps something.
 - The dogs only come to heel by T, so without it every step follows the rules under "A step", whatever is caught. That chance also falls as it did before there were treats is only tested.
 
 **Height**
 - The leash that's picked as the tightest has the least slack, and the walker is never taller than that.
 - At each step the legs move two rows toward the height that you want, unless they get there or that leash holds them back. So four steps are enough to get as tall as it has allowed during them.
-- Once the advice for an obstacle is ok, no passes, treats or steps take the walker to a height that bumps it, unless you ask for another height or new crossings pull the limit below what it needs. That its tag shows this advice, and which way the arrows point, is only tested.
+- Once the advice for an obstacle is ok, no passes, made or taken back, and no treats or steps take the walker to a height that bumps it, unless you ask for another height or new crossings pull the limit below what it needs. That its tag shows this advice, and which way the arrows point, is only tested.
 
 **The end and the score**
-- The walk goes on until a leash has no slack. After that, no step or pass changes it, and the next walk has the next seed.
+- The walk goes on until a leash has no slack. After that, no step or pass changes it, no pass can be taken back, and the next walk has the next seed.
 - The score is the whole blocks of 120 steps. No key changes it or starts another walk before the knot, and the best score never falls. Nothing moves during a pause.
 - The time that's set for a step is 100 ms at first and 30 ms from block 40, and never grows. A step is only taken at a beat of that timer, and only one.
 - After a knot, the walk and its score stay as they are until Enter is pressed.
@@ -84,7 +94,7 @@ The proofs stop at the game's state, and cover the calls that return. Indexes an
 ## What's only tested
 - **The screen.** The tests read whole screens as a player would. They compare the drawn crossings with the braid, at every length and while one slides, and follow each leash from the hand to its dog, checking its color, its label and the highlight. They also check the hints, the key instructions, the top bar, the height limit, the ruler's mark, the smells' lanes and colors, where an obstacle is drawn, and that its tag and picture show the heights that get by. They check that a tag stays whole until its obstacle is past, and that nothing but the highlight makes a band along a lane. They check the pouch, the count at heel, a treat's row and column, the notice of a catch, and that a treat hides no tag or leash. The skyline isn't checked.
 - **The keys and the clock.** Which key does what, that steps are really taken at their times, and that a resize or Ctrl-Z reaches the game. The pauses and their cards are compared with a small model of the rules.
-- **What's left to chance.** Which obstacles and smells turn up, the rows of the later treats, which way a dog goes, and where startled dogs cross. Streets, and walks without T, are compared with ones that were recorded before there were treats. The least height that each obstacle needs is checked against its picture.
+- **What's left to chance.** Which obstacles and smells turn up, the rows of the later treats, which way a dog goes, and where startled dogs cross. Streets, and walks without T or Backspace, are compared with ones that were recorded before there were treats. The least height that each obstacle needs is checked against its picture.
 - **The difficulty,** with simulated players of different speeds, with and without treats.
 - **The program itself:** `--seed`, the best score that's printed, suspending at Ctrl-Z, and putting the terminal back. test/run.stet plays a short walk on the built program.
 
