@@ -55,6 +55,7 @@ pub fn Game.best(self) -> Size {
 
 pub fn Game.ask_to_pause(edit self) {
   claim not @phase() is :walking or @is_stopping()
+  claim identical(@walk, old @walk)
 
   @wants_pause = true
 }
