@@ -42,7 +42,7 @@ The stroke in the middle of a crossing is the leash that's on top. Find the same
 Z first would only add a crossing, since the first one shares a lane with the second and blocks it. Crossings of two separate pairs of leashes don't block each other.
 
 ## What's proved
-These hold on every street and for every tangle.
+These hold on every street and for every tangle. They're about the game's state, and about what a key may do. That each key does its job and nothing more, that steps come on time and that the screen shows the state are only tested.
 
 **The braid**
 - A new crossing, from the dogs or the hand, cancels exactly when its opposite is there with no blocking crossing between them. All the others stay, in order, and no pair that could cancel is ever left.
@@ -51,14 +51,14 @@ These hold on every street and for every tangle.
 
 **Taking a pass back**
 - Short of a knot, taking back the last pass always puts the leashes back in their old order in the hand. If the dogs haven't moved since, the crossings and the slack are just what they were too.
-- Whatever the dogs have done, it moves no dog. It adds or removes one crossing that the hand can reach, and all the others stay, in order. Which way that crossing goes, and where it lies, once the dogs have moved is only tested.
+- Whatever the dogs have done, it moves no dog. It adds or removes one crossing that the hand can reach, and all the others stay, in order. If the dogs have moved, that crossing's place and which leash is on top are only tested.
 - A pass is taken back once at most, and a new walk has none to take back. Steps, treats and changes of height neither count as passes nor forget the last one, and nor does a pause.
 - It never changes the distance, the score, the pouch or the height that you asked for. A lower limit pulls the walker down at once.
-- Only Backspace takes a pass back, or Ctrl-H, which some terminals send for it. That the key always does so while passes work, and does nothing else, is only tested.
+- Only Backspace takes a pass back, or Ctrl-H, which some terminals send for it.
 
 **A step**
 - Unless the dogs are at heel, at every third step the dog whose smell is nearest moves one lane toward it, if that's within 14 steps and it isn't in that lane yet.
-- The walker then bumps an obstacle exactly when they're at it, at a height that doesn't get by, and haven't bumped it already. No obstacle is bumped twice.
+- The walker then bumps an obstacle exactly when they're at it, at a height that doesn't get by, and haven't bumped it already. The height that counts is the one after that dog's move, which can pull the walker down. At a knot it's 0, which bumps even a tree. No obstacle is bumped twice.
 - A bump adds three crossings, none of which cancels, and stops early only at a knot. A step does nothing else to the crossings.
 
 **Treats and the heel**
@@ -67,12 +67,12 @@ These hold on every street and for every tangle.
 - Giving a treat puts the dogs at heel for 18 steps. With an empty pouch, at heel or after a knot, it does nothing. Each step counts one off, and only a bump or a knot ends it sooner.
 - At heel no smell is chased, and every third step undoes the crossing nearest the dogs, before any bump. With no bump, and no pass made or taken back, one treat undoes six crossings, or all of them if there are fewer.
 - Dogs at heel never tighten a leash, unless the walker bumps something.
-- The dogs only come to heel by T, so without it every step follows the rules under "A step", whatever is caught. That chance also falls as it did before there were treats is only tested.
+- Only T brings the dogs to heel. Without it, every step follows the rules under "A step", whatever you catch.
 
 **Height**
 - The leash that's picked as the tightest has the least slack, and the walker is never taller than that.
-- At each step the legs move two rows toward the height that you want, unless they get there or that leash holds them back. So four steps are enough to get as tall as it has allowed during them.
-- Once the advice for an obstacle is ok, no passes, made or taken back, and no treats or steps take the walker to a height that bumps it, unless you ask for another height or new crossings pull the limit below what it needs. That its tag shows this advice, and which way the arrows point, is only tested.
+- At each step the legs move two rows toward the height that you want, unless they get there or that leash holds them back. So four steps are enough to get as tall as it allows, if its slack stays the same.
+- Once the game judges your height ok for an obstacle, you stay at a height that gets by it, unless you ask for another or the tightest leash gets too short for it. The dogs, a wrong pass or Backspace can all shorten that leash. What the tag shows, whether ok, an arrow or "untangle!", is only tested.
 
 **The end and the score**
 - The walk goes on until a leash has no slack. After that, no step or pass changes it, no pass can be taken back, and the next walk has the next seed.
@@ -81,15 +81,16 @@ These hold on every street and for every tangle.
 - After a knot, the walk and its score stay as they are until Enter is pressed.
 
 **Pauses**
-- Only Space or Enter starts a walk or ends a pause. While the game is told that its window is under 80 by 24, the walk is stopped, and no key changes it. When it's told of Ctrl-Z, it stops the walk just as it was.
-- Apart from those two, no pause comes within 20 steps of going on from the last one.
+- Only Space or Enter starts a walk or ends a pause.
+- Ctrl-Z, or a window under 80 by 24, stops the walk just as it was, and no key changes it while the window is that small. That the game notices either is only tested.
+- No other pause comes within 20 steps of going on from the last one.
 - A pause that's been asked for isn't forgotten while the walk goes on, and doesn't wait past the 20th step. A walk's first pause never waits.
 
 **A fair street**
-- Every obstacle has a height that gets by it. A walker of any height who sets off for that one once the last obstacle is behind them gets by, as long as the leashes keep one slack to spare.
+- Every obstacle has a height that gets by it, and at least 12 clear steps before it. If you ask for that height as soon as the last obstacle is behind you, you get by, as long as every leash keeps more slack than that height.
 - A player who makes at most one change of one row and one pass at each step can walk any distance with no bump and no knot. This counts steps, and doesn't say that a person is quick enough.
 
-The proofs stop at the game's state, and cover the calls that return. Indexes and arithmetic that aren't proved safe are checked as the game runs.
+It isn't proved that the game never hits an internal error. Indexes and arithmetic that aren't proved safe are checked as it runs.
 
 ## What's only tested
 - **The screen.** The tests read whole screens as a player would. They compare the drawn crossings with the braid, at every length and while one slides, and follow each leash from the hand to its dog, checking its color, its label and the highlight. They also check the hints, the key instructions, the top bar, the height limit, the ruler's mark, the smells' lanes and colors, where an obstacle is drawn, and that its tag and picture show the heights that get by. They check that a tag stays whole until its obstacle is past, and that nothing but the highlight makes a band along a lane. They check the pouch, the count at heel, a treat's row and column, the notice of a catch, and that a treat hides no tag or leash. The skyline isn't checked.
