@@ -25,3 +25,28 @@ Each of these follows NOTES.md, and can hurt a player.
 - On the built program: the least, the greatest and malformed seeds, and the walk after each end of the range; both codes for Backspace; keypad Enter, Alt and control keys, a paste and invalid UTF-8; SIGTERM, SIGHUP and SIGINT; and Ctrl-Z at heel, with a resize or `bg` before `fg`.
 - Windows from 1 by 1 to 1000 by 300. The first block's steps kept their pace at that size, at 400 by 120 with 30 keys a second, and at 80 by 24 with 2,000. I didn't time the later blocks.
 - The gap that NOTES.md names about three-leash slides. A, S, A, X, Z and X leave six crossings that real leashes would shake out. SPEC.md's rule for canceling asks for that.
+
+## 2027-01-07, a second review, at 397e66e
+I found no new bug. The code hasn't changed since the review above, so its bug and its two questions stand.
+
+The cases below are at 80 by 24. Keys come before the first step unless a step is named.
+
+### For the owner to decide
+An owner could fairly want each of these, but each can hurt a player.
+
+1. **A walk goes on unseen while the terminal is stalled,** as it might be on a bad connection. With `--seed 7`, Space and →, I read no output for 40 seconds, and came back to "WHAT A KNOT!". A Space that gets through does pause it. Should a stall pause the walk, as a small window does?
+2. **A tag can say ok up to the very step of the bump.** `--seed 31`, Space and →: the bus shelter's tag says "6+ ok" through step 137, at "Height 6 of 6". At step 138 a swerve pulls the walker down into the shelter, and it's "Height 2 of 2". NOTES.md allows this. Should a tag warn when there's no slack to spare?
+3. **One slip from A to Q ends the sitting while the screen says "Stopping",** even if it was Space that asked for the pause: `--seed 7`, Space four times, and Q. NOTES.md allows this, but the player is still passing leashes then. Should only a second Q quit there?
+4. **Pip and Mabel have the same color on a terminal with 16 colors.** With TERM set to xterm, screen or linux, both dogs, their names and their leashes are bright red. README.md says only that the game looks best in 256. Should all five differ in 16 too?
+5. **The pause card can hide the next obstacle's tag.** `--seed 7`, Space and →, and Space after step 20: the tree's "1-3 ↓" is gone until the walk goes on. NOTES.md says that a tag stays whole, though its ticket asked for that only while walking. Should it show in a pause, when the player is planning?
+6. **A tag can hide a treat's number as it comes near.** `--seed 114`, Space and →: the second treat's 7 can't be seen from step 143 to 156, and the treat arrives at 166. NOTES.md puts treats behind tags, and their ticket asks that the row be plain to see.
+
+### What I tried
+- A walk of 46 blocks on the built program, by a player that only read the screen, with no bump. In every block, the mean time for a step was within 0.1 ms of the one that's set, from 100 ms down to 30. It used under 4 MB, and printed the right best score.
+- Slow terminals. The game writes from 120 KB a second at first to 450 at full speed. A terminal that takes less slows the walk: at 60 KB a second, the first block took 22 seconds and not 12. Quitting during a stall still put the terminal back.
+- NO_COLOR, six values of TERM, the C locale, and input or output that isn't a terminal, which is refused.
+- Esc just before another key, function keys, arrows with Shift or Ctrl, and mouse and focus reports. None passed a leash. An ↑ whose bytes arrive 60 ms apart does pass one, as an A, since the library waits 50 ms.
+- SIGSTOP and SIGTSTP from outside. The walk goes on from where it was, with no burst of steps. Unlike Ctrl-Z, SIGTSTP neither pauses it nor puts the terminal back.
+- 400 resizes during a walk, and 150 knots and new walks in one burst of keys.
+- A simulated player at five keys a second, with no slips and its own way of using treats, on 300 seeds. Every walk ended in a knot, after 29 to 87 blocks.
+- The streets of 1,000 seeds. No two were the same, and the treats' rows and the obstacles that are left to chance came up evenly.
