@@ -1,4 +1,5 @@
 import ./crossing { Crossing }
+import ./onlooker { Screen }
 import ./player { Player, down, left, right, up }
 
 test "nothing moves before the start or during a pause" {
@@ -25,6 +26,29 @@ test "the arrows work the legs" {
     player.press(keys)
     player.wait(4)
     expect player.game.walk.height == height
+  }
+}
+
+test "↓ from above the limit asks for the limit, and then for a row less" {
+  var player = Player.new(7)
+  for (keys, mark, step, height) in [
+    (" {right}aaa", 9, 5, 6),
+    ("{down}", 6, 8, 6),
+    ("{down}", 5, 9, 5),
+  ] {
+    player.press(keys)
+    expect Screen.new(player.look()).marked_heights() == [mark]
+    player.walk_to(step)
+    expect player.sees("Height {height} of 6")
+  }
+}
+
+test "↓ never asks for less than 1" {
+  var player = Player.new(7)
+  player.press(" {right}aaaaaaaa")
+  for _ in 0..2 {
+    player.press(down)
+    expect Screen.new(player.look()).marked_heights() == [1]
   }
 }
 

@@ -131,6 +131,19 @@ test "a tag doesn't say ok while the legs are set to spring up into the tree" {
   expect player.game.walk.greatest_height() > 3
 }
 
+test "obeying the taxi stand's ↓ gets the walker by" {
+  var player = Player.new(18)
+  player.game.walk = perfect_walk(18, 502)
+  player.press(" aaaaaa{right}")
+  player.walk_to(503)
+  expect player.sees("Height 3 of 3") and player.sees("3-4 ↓")
+  player.press(down)
+  expect Screen.new(player.look()).marked_heights() == [3]
+  expect player.sees("3-4 ok")
+  player.walk_to(518)
+  expect player.game.walk.bumped is none and not player.sees("3-4")
+}
+
 test "a tag says untangle even if the height that was asked for would get by" {
   var player = Player.new(tree_first)
   player.press(" {right}aaaaaa")
