@@ -120,6 +120,25 @@ pub fn stays_clear(take walk: Walk, kind: Kind, moves: [Move]) -> Bool {
   true
 }
 
+// If the height that was asked for doesn't get by, one press of the tag's arrow asks for one that's
+// nearer, and never skips past those that do.
+pub fn arrow_obeyed(misjudged: Walk, kind: Kind) -> Walk {
+  require not kind.lets_by(misjudged.wanted_height) and not advice(misjudged, kind) is :untangle
+
+  spec asked = misjudged.wanted_height
+  claim if asked > kind.highest { kind.lowest <= result.wanted_height < asked }
+  claim if asked < kind.lowest { asked < result.wanted_height <= kind.highest }
+
+  var walk = copy misjudged
+  match advice(walk, kind) {
+    :rise => walk.reach_higher()
+    :duck => walk.reach_lower()
+    :stay | :untangle => {}
+  }
+
+  walk
+}
+
 // On any street and for any distance, one arrow and one pass at each step are enough to bump
 // nothing and tie no knot. This player only starts for an obstacle's height once the last one is
 // behind them.

@@ -22,3 +22,16 @@ test "a treat can be given to dogs that have been neglected" (seed: Int) {
   for _ in 0..lot_length { walk.step() }
   expect undoes_six(walk)
 }
+
+test "a tag's first arrow leads to a height that gets by, under any limit that allows one" {
+  kind = each(Kind.all)
+  var walk = Walk.new(1)
+  for _ in each(kind.lowest..=9)..9 { walk.pass(0, :over) }
+  walk.reach_for(each(1, 9))
+  arrow = advice(walk, kind)
+  while advice(walk, kind) == arrow and not kind.lets_by(walk.wanted_height) {
+    walk = arrow_obeyed(walk, kind)
+  }
+
+  expect kind.lets_by(min(walk.wanted_height, walk.greatest_height()))
+}
