@@ -18,16 +18,17 @@
 10. Between going on from a pause and the next pause by Space, Esc or Q, I walk at least 20 steps.
 11. Dogs at heel never tighten a leash, unless I bump something.
 12. My pouch holds exactly the treat that I started with, plus those caught, less those given, and never more than three.
-13. A walk in which I never press T or Backspace goes just as it did before there were treats, crossing for crossing.
+13. A walk in which I never press T or Backspace, or ↓ while the height that I asked for is above the limit, goes just as it did before there were treats, crossing for crossing.
 14. A pass is taken back once at most, and never in a later walk.
 15. Backspace never changes my score, my pouch or the height that I asked for.
+16. If I've asked for too great a height for an obstacle, and its tag doesn't say "untangle!", one ↓ never asks for too small a height.
 
 ## Other rules that a player would notice
 - The dogs cross the leashes at their end, and the player passes them at the hand, so the oldest crossings come undone first.
 - A crossing is blocked by any that shares a lane with it, and crossings of two separate pairs slide past each other. No other braid move is made, so a tangle that only a three-leash slide would undo has to be unpicked one crossing at a time.
 - In a tie, just one leash is highlighted: the one that's uppermost at the hand.
 - Some obstacles hang overhead, so the walker has to come down too. At least 12 clear steps come before each obstacle, and the legs need 4.
-- The legs remember the height that was asked for. If the leashes hold them down, they spring back up as slack returns. Down always counts from where they would stop.
+- The legs remember the height that was asked for. If the leashes hold them down, they spring back up as slack returns.
 - A tag says "untangle!" if the limit is too low for its obstacle. Otherwise its arrow corrects the height that was asked for, or if that gets by, the present height.
 - Once a tag has scrolled into view, it stays whole until the walker is past its obstacle's last column. It stops beside the leashes, and the next tag waits to its right.
 - A crossing that lowers the limit pulls the walker down at once, even on top of an obstacle.

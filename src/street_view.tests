@@ -119,13 +119,13 @@ test "a tag doesn't say ok while the legs are set to spring up into the tree" {
 
   player.wait(each(0, 35))
   player.press(down)
-  expect Screen.new(player.look()).marked_heights() == [2] and player.sees("1-3 ok")
+  expect Screen.new(player.look()).marked_heights() == [3] and player.sees("1-3 ok")
 
   player.wait(tree.start - player.game.walk.distance)
   player.press("zzzzzz")
   while player.game.walk.distance < tree.end() {
     player.wait(1)
-    expect player.game.walk.height == 2 and player.game.walk.bumped is none
+    expect player.game.walk.height == 3 and player.game.walk.bumped is none
   }
 
   expect player.game.walk.greatest_height() > 3
@@ -140,7 +140,9 @@ test "obeying the taxi stand's ↓ gets the walker by" {
   player.press(down)
   expect Screen.new(player.look()).marked_heights() == [3]
   expect player.sees("3-4 ok")
-  player.walk_to(518)
+
+  // Step 518 is its last column, and the tag goes with the next.
+  player.walk_to(519)
   expect player.game.walk.bumped is none and not player.sees("3-4")
 }
 

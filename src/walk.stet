@@ -146,13 +146,13 @@ pub fn Walk.reach_higher(edit self) {
   @wanted_height = min(@wanted_height + 1, full_slack)
 }
 
-// This counts from where the legs would stop, so it has an effect even if the leashes hold them
-// down.
 pub fn Walk.reach_lower(edit self) {
-  spec stop = min(old @wanted_height, least_slack_of(old @braid.crossings))
-  claim identical(self, Walk { ..old self, wanted_height: if stop > 1 { stop - 1 } else { 1 } })
+  // From above the limit it asks for the limit, and otherwise for one row less, down to 1.
+  spec limit = least_slack_of(old @braid.crossings)
+  spec lower = if old @wanted_height > limit { limit } else { old @wanted_height - 1 }
+  claim identical(self, Walk { ..old self, wanted_height: max(lower, 1) })
 
-  @wanted_height = max(min(@wanted_height, @greatest_height()) - 1, 1)
+  @wanted_height = max(min(@wanted_height - 1, @greatest_height()), 1)
 }
 
 pub fn Walk.is_at_heel(self) -> Bool { @heel_steps > 0 }

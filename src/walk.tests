@@ -40,14 +40,16 @@ test "a crossing pulls a tall walker down, and undoing it lets them back up" {
   expect walk.height == 7
 }
 
-test "reaching lower works at once while the leashes hold the walker down" {
+test "reaching lower stops at the limit first, while the leashes hold the walker down" {
   var walk = Walk.new(1)
   walk.reach_for(9)
   walk.twist(0, 4)
   walk.take_steps(4)
-  walk.reach_lower()
-  walk.step()
-  expect walk.height == 4
+  for expected in [5, 4] {
+    walk.reach_lower()
+    walk.step()
+    expect walk.wanted_height == expected and walk.height == expected
+  }
 }
 
 test "the ninth crossing of a leash is a knot, and nothing moves after it" {
