@@ -1,7 +1,8 @@
 // Checks when a walk pauses, through its screen and keys.
 import ./crossing { Crossing }
 import ./fairness { untangled }
-import ./player { Player, up }
+import ./onlooker { Screen, SeenTreat }
+import ./player { Player, right, up }
 
 test "tapping pause doesn't hold the street still" {
   var player = Player.new(7)
@@ -180,4 +181,15 @@ test "the title and the score card are as they were after Ctrl-Z" {
   player.suspend()
   player.wait(3)
   expect player.look().text() == before
+}
+
+test "the tree's tag and the treat's number can be read beside the pause card" {
+  step = each(10, 20)
+  var player = Player.new(7)
+  player.press(" {right}")
+  player.walk_to(step)
+  player.press(" ")
+  for text in ["SIT. STAY.", "Space: walk on", "Q: quit", "1-3 ↓"] { expect player.sees(text) }
+  expect Screen.new(player.look()).treats()
+    == [SeenTreat { number: 6, level: 6, column: 51 - step }]
 }
