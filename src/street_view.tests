@@ -225,6 +225,56 @@ test "every tag is whole and true until its obstacle is past, and hides no leash
   }
 }
 
+type Distance = Int where 0 <= it < 1200
+type Columns = Int where 80 <= it <= 200
+type Rows = Int where 24 <= it <= 50
+
+test "a pause hides no tag, treat's number, walker or leash, in a window of any size" (
+  seed: Int,
+  distance: Distance,
+  stance: Stance,
+  columns: Columns,
+  rows: Rows,
+) {
+  var player = Player.new(seed, (columns, rows))
+  player.game.walk = perfect_walk(seed, distance)
+
+  // The legs get where they're going, and may bump or catch something.
+  for _ in 0..4 {
+    take_up(edit player.game.walk, stance)
+    player.game.walk.step()
+  }
+
+  player.press(" ")
+  expect_pause_hides_nothing(edit player)
+}
+
+test "a pause leaves the highest treat and the highest tag in view, with any number of rows" {
+  var player = Player.new(1, (80, each(24..=40)))
+  street = player.game.walk.street
+  var block = 0, lot = 0
+  while street.treat_in(block).level < 9 { block += 1 }
+  while street.obstacle_on(lot)?.kind != :double_decker { lot += 1 }
+
+  // Either is then near the middle of the street.
+  player.game.walk = perfect_walk(1, each(120 * block + 5, 40 * lot - 15))
+  player.press(" ")
+  expect_pause_hides_nothing(edit player)
+}
+
+fn expect_pause_hides_nothing(edit player: Player) {
+  walking = Screen.new(player.look())
+  player.press(" ")
+  frame = player.look()
+  paused = Screen.new(frame)
+  for text in ["SIT. STAY.", "Space: walk on", "Q: quit"] { expect frame.text().contains(text) }
+  expect paused.tags() == walking.tags() and paused.treats() == walking.treats()
+
+  // The walker and the leashes are in the first 14 columns, and on the sidewalk.
+  for index, row in paused.rows { expect row[..14] == walking.rows[index][..14] }
+  expect paused.rows.last_items(11) == walking.rows.last_items(11)
+}
+
 test "a tag that has just come into view stays whole when it grows" {
   var player = Player.new(each(0..40))
   kind = first_obstacle(player.game.walk).kind
