@@ -22,6 +22,7 @@
 14. A pass is taken back once at most, and never in a later walk.
 15. Backspace never changes my score, my pouch or the height that I asked for.
 16. If I've asked for too great a height for an obstacle, and its tag doesn't say "untangle!", one ↓ never asks for too small a height.
+17. A pause never hides a tag or a treat's number.
 
 ## Other rules that a player would notice
 - The dogs cross the leashes at their end, and the player passes them at the hand, so the oldest crossings come undone first.
@@ -46,6 +47,7 @@
 - A crosswalk's stripes are yellow and lie across the lanes. Only the tightest leash has a band along its lane.
 - For the first three blocks, a crossing that can be undone has its key beside it.
 - Legs and leashes can't be moved during a pause, but the braid stays in view. Esc pauses too, Enter goes on too, and Caps Lock makes no difference.
+- The pause card is whole, above the ruler's rows and clear of the walker and the leashes. It may cover scenery, pictures and the notices of a bump or a catch.
 - While the screen says "Stopping", legs, leashes and T still work, Space, Esc and Enter change nothing, and Q quits, whichever key asked for the pause. A knot, or a pause for another reason, ends the wait.
 - The 20 steps count from going on after any pause. A walk's first pause never waits.
 - A window under 80 by 24 pauses the walk at once. Until it's large again, the keys can only quit.

@@ -75,7 +75,11 @@ pub fn draw_card(edit street: Canvas, game: Game) {
   lines = card_lines(game)
   widest = lines.map(line => line.char_count()).max() else return
   middle = (handle_column(0) + 1 + street.columns) / 2
-  top = (street.rows - lines.size) / 2
+  var top = (street.rows - lines.size) / 2
+
+  // The tags and the treats' numbers are all on the ruler's rows, so a pause's card ends above
+  // those.
+  if game.phase() is :paused { top = min(top, street.rows - full_slack - lines.size - 1) }
   street.fill(middle - widest / 2 - 2, top - 1, widest + 4, lines.size + 2, card)
   for index, line in lines {
     ink = if index == 0 { heading } else if index == lines.size - 1 { strong } else { plain }
