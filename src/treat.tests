@@ -102,6 +102,17 @@ test "a treat scrolls in on its row, under a balloon, as many columns off as it 
   }
 }
 
+test "a treat's number and the bus shelter's tag can both be read as they meet" {
+  var player = Player.new(114)
+  player.press(" {right}")
+  for step in 94..=157 {
+    player.walk_to(step)
+    treat = SeenTreat { number: 7, level: 7, column: 171 - step }
+    expect Screen.new(player.look()).treats().has(treat)
+    if 143 <= step <= 156 { expect player.sees(" 6+ untangle! ") }
+  }
+}
+
 test "a wide window shows the later blocks' treats too" {
   var player = Player.new(7, (300, 24))
   player.press(" ")
