@@ -1,6 +1,6 @@
 import extra/tui { Frame }
 import ./fairness { perfect_walk, untangled }
-import ./onlooker { Screen }
+import ./onlooker { Screen, SeenTreat }
 import ./player { Player, down, right }
 import ./street { Street }
 import ./walk { Height }
@@ -219,6 +219,7 @@ test "every tag is whole and true until its obstacle is past, and hides no leash
     if player.game.phase() is :paused { player.press(" ") }
     take_up(edit player.game.walk, if step % 10 < 5 { first } else { second })
     screen = Screen.new(player.look())
+    expect_treats_readable(screen, player.game.walk)
     expect_whole_tags(screen, player.game.walk)
     for lane in 0..5 { expect screen.leash(lane).drop == player.game.walk.height }
     player.game.walk.step()
@@ -289,6 +290,39 @@ test "a tag that has just come into view stays whole when it grows" {
   expect Screen.new(player.look()).tags()[0].text == true_tag(player.game.walk, kind)
 }
 
+// Each treat between the leashes and the right edge has its number in its own row and column.
+fn expect_treats_readable(screen: Screen, walk: Walk) {
+  seen = screen.treats()
+  for block in walk.blocks()..=(walk.distance + screen.columns) / 120 {
+    treat = walk.street.treat_in(block)
+    column = 5 + treat.distance - walk.distance
+    if 14 <= column < screen.columns {
+      expect seen.has(SeenTreat { number: treat.level, level: treat.level, column })
+    }
+  }
+}
+
+type Block = Int where 1 <= it < 10
+
+test "a treat's number and every tag can be read, all the way to the leashes" (
+  seed: Int,
+  block: Block,
+  first: Stance,
+  second: Stance,
+) {
+  set_time_limit(120s)  // It draws a screen at each step.
+  var player = Player.new(seed, if seed % 4 == 0 { (131, 30) } else { (80, 24) })
+  player.game.walk = perfect_walk(seed, 120 * block - 30)
+  player.press(" ")
+  for step in 0..70 {
+    take_up(edit player.game.walk, if step % 10 < 5 { first } else { second })
+    screen = Screen.new(player.look())
+    expect_treats_readable(screen, player.game.walk)
+    expect_whole_tags(screen, player.game.walk)
+    player.game.walk.step()
+  }
+}
+
 // Finds a street where the third block's treat is on the row of a phone box's tag, and just before
 // it.
 fn crowded_start() -> Int {
@@ -315,6 +349,7 @@ test "a treat hides no tag or leash on its way past, at any height" {
     // One more crossing makes the tag as long as it gets.
     if stance.limit == 5 { player.game.walk.pass(0, :over) }
     screen = Screen.new(player.look())
+    expect_treats_readable(screen, player.game.walk)
     expect_whole_tags(screen, player.game.walk)
     for lane in 0..5 { expect screen.leash(lane).drop == player.game.walk.height }
     player.game.walk.step()
