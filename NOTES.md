@@ -38,7 +38,7 @@
 - Backspace works just when passes do, which includes while the screen says "Stopping". A crossing that it brings back appears in its place, without sliding.
 - Only the nearest smell is chased, and none while the dogs are at heel. Its dog changes one lane at a time from wherever it is, going over or under by chance.
 - A caught treat leaves the street, and "Caught a treat!" shows for 20 steps. One that's missed, or that there's no room for, floats past and does no harm.
-- A hanging treat passes in front of the walker, and behind the leashes and the tags.
+- A hanging treat passes in front of the walker, and behind the leashes. From when it scrolls into view until it reaches the leashes, its number can be read in its own row and column, and a tag that would cover its bone moves up a row. Only the title and the score card cover it.
 - T spends a treat even with no crossings, and does nothing while legs and leashes can't be moved. A pause holds the count at heel, and a treat isn't given back if a bump or a knot ends it.
 - Dogs that step back really change lanes, and the legs take up that slack from the next step.
 - A player who uses treats well gets further than one who doesn't, and five keys a second still end in a knot.

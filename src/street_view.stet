@@ -21,6 +21,7 @@ const catch_notice_steps = 20
 const walker_column = 5
 
 const shortest_tag = " 2+ ↑ ".char_count()
+const bone_width = "●═6═●".char_count()
 
 fn row_of(canvas: Canvas, level: Int) -> Int { canvas.rows - level }
 
@@ -38,8 +39,8 @@ pub fn paint(walk: Walk, columns: Size, rows: Size) -> Canvas {
   draw_leg(edit canvas, walk, 1)
   draw_body(edit canvas, walk)
 
-  // A treat floats in front of the walker, and behind the leashes, the ruler and the tags.
-  draw_treats(edit canvas, walk)
+  // A treat floats in front of the walker, and behind the leashes and the ruler.
+  for treat in treats_in_view(walk, columns) { draw_treat(edit canvas, walk, treat) }
   draw_hanging_leashes(edit canvas, walk)
   draw_ruler(edit canvas, walk)
   draw_bump(edit canvas, walk)
@@ -158,10 +159,23 @@ fn draw_tag(edit canvas: Canvas, walk: Walk, obstacle: Obstacle, free_column: In
   // A tag that has scrolled into view stays whole if its advice gets longer.
   if middle + shortest_tag / 2 <= canvas.columns { left = min(left, canvas.columns - width) }
 
-  level = if kind.highest == full_slack { kind.lowest + 1 } else { kind.highest + body_rows - 1 }
+  // It moves up a row while a treat is in its place.
+  var level = tag_level(kind)
+  is_taken = treats_in_view(walk, canvas.columns).any(treat => {
+    treat.level == level and left - bone_width < bone_column(walk, treat) < left + width
+  })
+
+  if is_taken { level += 1 }
   ink = Ink { color: 16, background: needed.color, bold: true }
   canvas.write(left, row_of(canvas, level), text, ink)
   left + width
+}
+
+fn tag_level(kind: Kind) -> Int {
+  // A tag that moves up is still on the ruler's rows, which the pause card and the notices avoid.
+  claim 1 <= result < full_slack
+
+  if kind.highest == full_slack { kind.lowest + 1 } else { kind.highest + body_rows - 1 }
 }
 
 fn draw_bump(edit canvas: Canvas, walk: Walk) {
@@ -171,23 +185,30 @@ fn draw_bump(edit canvas: Canvas, walk: Walk) {
   canvas.write(handle_column(0) + 3, 0, text, Ink { color: 231, background: 160, bold: true })
 }
 
-fn draw_treats(edit canvas: Canvas, walk: Walk) {
-  for block in walk.blocks()..=(walk.distance + canvas.columns) / block_length {
+fn treats_in_view(walk: Walk, columns: Size) -> List<Treat> {
+  var found = List<Treat>()
+  for block in walk.blocks()..=(walk.distance + columns) / block_length {
     treat = walk.street.treat_in(block)
-    if walk.caught != treat { draw_treat(edit canvas, walk, treat) }
+    if walk.caught != treat { found.push(treat) }
   }
+
+  found
+}
+
+fn bone_column(walk: Walk, treat: Treat) -> Int {
+  walker_column + treat.distance - walk.distance - bone_width / 2
 }
 
 // It's a bone with its row's number on it. It has no blocks as an obstacle has, and no box as a tag
 // has.
 fn draw_treat(edit canvas: Canvas, walk: Walk, treat: Treat) {
-  middle = walker_column + treat.distance - walk.distance
+  left = bone_column(walk, treat)
   row = row_of(canvas, treat.level)
   for index, line in [" _ ", "(_)", " ┊ "] {
-    canvas.stamp(middle - 1, row - 3 + index, line, Ink { color: balloon, bold: true })
+    canvas.stamp(left + 1, row - 3 + index, line, Ink { color: balloon, bold: true })
   }
 
-  canvas.write(middle - 2, row, "●═{treat.level}═●", Ink { color: biscuit, bold: true })
+  canvas.write(left, row, "●═{treat.level}═●", Ink { color: biscuit, bold: true })
 }
 
 // This goes above the ruler's rows, so it hides no tag, and below a bump and "Stopping".

@@ -107,9 +107,9 @@ test "a treat's number and the bus shelter's tag can both be read as they meet" 
   player.press(" {right}")
   for step in 94..=157 {
     player.walk_to(step)
-    treat = SeenTreat { number: 7, level: 7, column: 171 - step }
-    expect Screen.new(player.look()).treats().has(treat)
-    if 143 <= step <= 156 { expect player.sees(" 6+ untangle! ") }
+    screen = Screen.new(player.look())
+    expect screen.treats().has(SeenTreat { number: 7, level: 7, column: 171 - step })
+    if 143 <= step <= 156 { expect screen.tags()[0].text == " 6+ untangle! " }
   }
 }
 
