@@ -2,6 +2,8 @@
 import sockets { FakeSignals }
 import system { FakeEnv, FakeLog, FakeStdin, FakeStdout }
 import unix { FakeTerminal }
+import extra/tui
+import ./onlooker { Screen }
 
 with Env = FakeEnv.new(),
   Log = FakeLog.new(),
@@ -62,6 +64,27 @@ test "the seed chooses the street" {
   Stdin.after(1050ms, "\x03")
   _ = main()
   expect Stdout.out.contains("BUS") == starts_with_shelter
+}
+
+test "in 16 colors the five names differ, and each leash and dog has its name's color" {
+  run_as_written()
+  Env.vars["TERM"] = each("xterm", "screen", "linux")
+  Env.arguments = ["--seed", "7"]
+  Stdin.after(1s, " asd")
+  Stdin.after(1050ms, "\x03")
+  expect main() == 130
+
+  // The output is played up to where it leaves the game's screen for the shell's.
+  var pane = tui.Pane.new(80, 24, 0)
+  _ = pane.push(Stdout.out.cut_bytes("\x1b[?1049l").0)
+  screen = Screen.new(pane.frame(0))
+  expect screen.crossings().size == 3
+  leashes = List.filled_by(5, lane => screen.leash(lane))
+  expect Set.of(leashes.map(leash => "{leash.label_style.color}")).size == 5
+  for leash in leashes {
+    expect leash.dog_style.color == leash.label_style.color
+    expect leash.cells.all(cell => cell.style.color == leash.label_style.color)
+  }
 }
 
 test "a seed has to be a number" {

@@ -125,9 +125,9 @@ pub fn Screen.band(self, lane: Int) -> List<Cell> {
 }
 
 pub data SeenLeash {
-  // Its label's name and slack, and whether that's in reverse video.
+  // Its label's name and slack.
   label: Text,
-  is_label_lit: Bool,
+  label_style: Style,
   // How many rows it hangs from the hand to the ground.
   drop: Int,
   // All that shows of it, from the hand to the dog.
@@ -151,7 +151,7 @@ pub fn Screen.leash(self, lane: Int) -> SeenLeash {
   var row = @lane_row(lane)
   var column = @rows[row].find_where(cell => cell.glyph is '╰' | '┗') else panic("it has no corner")
   label = @line(row).char_list()[..9].map(glyph => "{glyph}").join("").words().list().join(" ")
-  is_label_lit = @rows[row][1].style.reverse
+  label_style = @rows[row][1].style
 
   var cells: List<Cell> = [@rows[row][column]], hand = row - 1
   while @glyph(column, hand) is '│' | '┃' {
@@ -194,7 +194,7 @@ pub fn Screen.leash(self, lane: Int) -> SeenLeash {
   drop = @curb_row() - hand - 1
   SeenLeash {
     label,
-    is_label_lit,
+    label_style,
     drop,
     cells,
     times_crossed,

@@ -14,7 +14,9 @@ fn Player.crossings(edit self) -> List<Crossing> {
 fn Player.hand(edit self) -> Text {
   screen = Screen.new(@look())
   leashes = List.filled_by(5, lane => screen.leash(lane))
-  leashes.map(leash => if leash.is_label_lit { "[{leash.label}]" } else { leash.label }).join(", ")
+  leashes
+    .map(leash => if leash.label_style.reverse { "[{leash.label}]" } else { leash.label })
+    .join(", ")
 }
 
 fn Player.marks(edit self) -> List<Int> { Screen.new(@look()).marked_heights() }

@@ -232,7 +232,7 @@ fn expect_true_picture(frame: Frame, game: Game) {
   for lane, leash in leashes {
     is_tightest = lane == tightest
     expect leash.label == "{leash.dog} {9 - leash.times_crossed}"
-    expect leash.is_label_lit == is_tightest
+    expect leash.label_style.reverse == is_tightest
     expect leash.drop == walk.height and leash.drop <= 9 - most
     for cell in leash.cells {
       expect cell.style.color == leash.dog_style.color
