@@ -1,3 +1,4 @@
+import colors { ColorSupport }
 import extra/tui { Frame }
 import ./crossing { Crossing }
 
@@ -59,4 +60,13 @@ test "the example in README.md" {
     `  S\ X/  ││┃    \S`,
     ` Mabel 7 ││┗━━━/ \──────────`,
   ]
+}
+
+test "the dogs' colors differ from one another and from the highlight, in every palette" {
+  palette = each(ColorSupport.ansi16, ColorSupport.ansi256, ColorSupport.true_color)
+  sent = (Dog.all.map(dog => color_of(dog)) + [highlight]).map(color => {
+    tui.format_runs([tui.Run { text: "x", style: tui.Style { color: :numbered(color) } }], palette)
+  })
+
+  expect Set.of(sent).size == sent.size
 }

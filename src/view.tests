@@ -233,6 +233,7 @@ fn expect_true_picture(frame: Frame, game: Game) {
     is_tightest = lane == tightest
     expect leash.label == "{leash.dog} {9 - leash.times_crossed}"
     expect leash.label_style.reverse == is_tightest
+    expect leash.label_style.color == leash.dog_style.color
     expect leash.drop == walk.height and leash.drop <= 9 - most
     for cell in leash.cells {
       expect cell.style.color == leash.dog_style.color
