@@ -44,6 +44,7 @@
 - A player who uses treats well gets further than one who doesn't, and five keys a second still end in a knot.
 - A block is 120 steps. A step takes 100 ms at first, and 30 ms from block 40. Smells go from 4 a block to 15, and harder obstacles join in up to block 6. Every other block ends at a bus shelter.
 - A flood of hundreds of keys a second may slow the steps.
+- The five dogs differ in 16 colors as well as in 256, and each one's name, leash and smells have its color.
 - A crosswalk's stripes are yellow and lie across the lanes. Only the tightest leash has a band along its lane.
 - For the first three blocks, a crossing that can be undone has its key beside it.
 - Legs and leashes can't be moved during a pause, but the braid stays in view. Esc pauses too, Enter goes on too, and Caps Lock makes no difference.

@@ -19,10 +19,11 @@ const highlight: Color = 240
 pub const falling = '\u{2572}'
 pub const rising = '\u{2571}'
 
+// In 16 colors, these come out as red, cyan, magenta, yellow and green.
 pub table color_of(dog: Dog) -> Color {
   :pip   => 215
   :otis  => 117
-  :mabel => 218
+  :mabel => 219
   :ziggy => 227
   :bean  => 120
 }
