@@ -36,6 +36,26 @@ test "a bump is announced, and then forgotten" {
   expect not shows(walk, "BONK!")
 }
 
+test "a knot that a swerve ties under a tree or a piano isn't called a bump" {
+  (seed, twists, step, kind, score) =
+    each((217, 8, 78, Kind.tree, "0 blocks"), (59, 0, 141, Kind.piano, "1 block"))
+  var player = Player.new(seed)
+  player.press(" " + "a".repeat(twists))
+  player.walk_to(step)
+  expect player.game.walk.street.obstacle_at(step)?.kind == kind
+  expect player.sees("WHAT A KNOT!") and player.sees("You covered {score}.")
+  expect not player.sees("BONK!")
+}
+
+test "a bump whose crossings tie the knot is announced with the score" {
+  var player = Player.new(7)
+  player.press(" {right}")
+  player.walk_to(55)
+  expect player.sees("BONK! The tree startles the dogs.")
+  player.walk_to(102)
+  expect player.sees("BONK! The bus shelter startles the dogs.") and player.sees("WHAT A KNOT!")
+}
+
 // A walker of this height at the start of the street, whose leashes allow no more than `limit`.
 fn standing_at(height: Height, limit: Height) -> Walk {
   var walk = Walk.new(quiet_start)
