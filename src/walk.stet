@@ -391,7 +391,7 @@ fn Walk.obstacle_in_way(self) -> Obstacle? {
 
 // The dogs scatter, even from heel.
 fn Walk.bump(edit self, obstacle: Obstacle) {
-  proved require @street.obstacle_at(@distance) == obstacle
+  proved require @street.obstacle_at(@distance) == obstacle and not @is_knotted()
 
   // It adds three crossings, none of which cancels, and stops at a knot.
   claim is_startled(old @braid.crossings, @braid.crossings)

@@ -27,9 +27,10 @@ pub spec fn after_step_back(crossings: [Crossing], distance: Int) -> [Crossing] 
 }
 
 // Whether `after` is `before` and three new crossings, or fewer if one of them tied the knot.
+// There's always at least one, so dogs that are already in a knot can't be startled.
 pub spec fn is_startled(before: [Crossing], after: [Crossing]) -> Bool {
   before.is_prefix_of(after)
-    and after.size <= before.size + 3
+    and before.size < after.size <= before.size + 3
     and (after.size == before.size + 3 or least_slack_of(after) == 0)
     and every size in before.size..after.size { least_slack_of(after[..size]) > 0 }
 }
