@@ -23,6 +23,7 @@
 15. Backspace never changes my score, my pouch or the height that I asked for.
 16. If I've asked for too great a height for an obstacle, and its tag doesn't say "untangle!", one ↓ never asks for too small a height.
 17. A pause never hides a tag or a treat's number.
+18. I never bump anything once the knot is tied.
 
 ## Other rules that a player would notice
 - The dogs cross the leashes at their end, and the player passes them at the hand, so the oldest crossings come undone first.

@@ -58,7 +58,7 @@ These hold on every street and for every tangle. They're about the game's state,
 
 **A step**
 - Unless the dogs are at heel, at every third step the dog whose smell is nearest moves one lane toward it, if that's within 14 steps and it isn't in that lane yet.
-- The walker then bumps an obstacle exactly when they're at it, at a height that doesn't get by, and haven't bumped it already. The height that counts is the one after that dog's move, which can pull the walker down. At a knot it's 0, which bumps even a tree. No obstacle is bumped twice.
+- If that ties the knot, nothing is bumped. Otherwise the walker bumps an obstacle exactly when they're at it, at a height that doesn't get by, and haven't bumped it already. The height that counts is the one after that dog's move, which can pull the walker down. No obstacle is bumped twice.
 - A bump adds three crossings, none of which cancels, and stops early only at a knot. A step does nothing else to the crossings.
 
 **Treats and the heel**

@@ -248,8 +248,8 @@ pub fn Walk.step(edit self) {
   claim @wanted_height == old @wanted_height
 
   // A dog may swerve, going over or under, or at heel two may step back. Then the walker bumps an
-  // obstacle that doesn't let legs of that height by, unless it's been bumped already. Nothing else
-  // happens to the crossings.
+  // obstacle that doesn't let legs of that height by, unless it's been bumped already or the swerve
+  // tied the knot. Nothing else happens to the crossings.
   claim (old self).is_knotted() or any way: Way {
     gap = swerve_gap(@street.next_smell(@distance), old @braid, @distance)
     swerved = if old @heel_steps > 0 {
@@ -259,7 +259,8 @@ pub fn Walk.step(edit self) {
     }
 
     here = @street.obstacle_at(@distance)
-    if is_bump(here, min(moved, least_slack_of(swerved)), old @bumped) {
+    if least_slack_of(swerved) > 0
+        and is_bump(here, min(moved, least_slack_of(swerved)), old @bumped) {
       @bumped == here and is_startled(swerved, @braid.crossings)
     } else {
       @bumped == old @bumped and @braid.crossings == swerved
@@ -380,11 +381,12 @@ fn Walk.step_back(edit self) {
   @braid.cross_dogs(nearest.opposite())
 }
 
-// An obstacle counts only once, however long the walker scrapes along it.
+// An obstacle counts only once, however long the walker scrapes along it, and never at a knot.
 fn Walk.obstacle_in_way(self) -> Obstacle? {
   spec here = @street.obstacle_at(@distance)
-  claim result == if is_bump(here, @height, @bumped) { here } else { none }
+  claim result == if not @is_knotted() and is_bump(here, @height, @bumped) { here } else { none }
 
+  if @is_knotted() { return none }
   obstacle = try @street.obstacle_at(@distance)
   if obstacle.kind.lets_by(@height) or @bumped == obstacle { none } else { obstacle }
 }
