@@ -1,9 +1,7 @@
 # Notes
 
 ## Open questions about the spec
-- What should Backspace do if the dogs have moved since the pass? Its ticket asks for just the tangle that there was before, with no time limit, but that would wipe out the dogs' crossings and move the dogs, against rules 1 and 5. So only the pass is taken back, and what the dogs did stays. Two things follow, and Backspace could do nothing in either case instead:
-  - If the dogs have already undone the pass's crossing, by a swerve or at heel, putting the hand back in order crosses those two leashes again.
-  - If a crossing that comes back takes a leash's last slack, it ties the knot, as a wrong pass would.
+None.
 
 ## Rules that must always hold
 1. Every crossing is kept, in order, until it cancels. It cancels only against its opposite, with no blocking crossing between them, and then it always does.
@@ -31,11 +29,12 @@
 - In a tie, just one leash is highlighted: the one that's uppermost at the hand.
 - Some obstacles hang overhead, so the walker has to come down too. At least 12 clear steps come before each obstacle, and the legs need 4.
 - The legs remember the height that was asked for. If the leashes hold them down, they spring back up as slack returns.
-- A tag says "untangle!" if the limit is too low for its obstacle. Otherwise its arrow corrects the height that was asked for, or if that gets by, the present height.
+- A tag says "untangle!" if the limit is too low for its obstacle. Otherwise its arrow corrects the height that was asked for, or if that gets by, the present height. It may say ok with no slack to spare.
 - Once a tag has scrolled into view, it stays whole until the walker is past its obstacle's last column. It stops beside the leashes, and the next tag waits to its right.
 - A crossing that lowers the limit pulls the walker down at once, even on top of an obstacle.
 - A bump startles the dogs into more crossings, and the walk goes on. An obstacle is bumped at most once. A bump's crossings never cancel one that's there, and they stop at a knot.
 - A wrong pass adds a crossing, and can tie the knot.
+- Backspace takes back only my pass. What the dogs did since stays, even if that crosses two leashes again or ties the knot.
 - Backspace works just when passes do, which includes while the screen says "Stopping". A crossing that it brings back appears in its place, without sliding.
 - Only the nearest smell is chased, and none while the dogs are at heel. Its dog changes one lane at a time from wherever it is, going over or under by chance.
 - A caught treat leaves the street, and "Caught a treat!" shows for 20 steps. One that's missed, or that there's no room for, floats past and does no harm.

@@ -6,7 +6,7 @@ A game for the terminal. Stride over street obstacles on telescopic legs, and un
     tmp/main              # a new street each time
     tmp/main --seed 7     # the same streets each time
 
-It needs a terminal of at least 80 columns and 24 rows, and looks best in 256 colors.
+It needs a terminal of at least 80 columns and 24 rows, and looks best in 256 colors. A stalled terminal doesn't pause the walk, which goes on unseen, and a slow one slows it.
 
 ## How to play
 Each leash starts with 9 slack, and loses one for each crossing that it's in. The leash with the least slack is highlighted, and its slack is as tall as you can get. A bus shelter needs 6. If you bump into something, the startled dogs make three more crossings. A leash with no slack is a knot.
@@ -97,7 +97,7 @@ It isn't proved that the game never hits an internal error. Indexes and arithmet
 ## What's only tested
 - **The screen.** The tests read whole screens as a player would. They compare the drawn crossings with the braid, at every length and while one slides, and follow each leash from the hand to its dog, checking its color, its label and the highlight. They also check the hints, the key instructions, the top bar, the height limit, the ruler's mark, the smells' lanes and colors, where an obstacle is drawn, and that its tag and picture show the heights that get by. They check that a tag stays whole until its obstacle is past, and that nothing but the highlight makes a band along a lane. They check the pouch, the count at heel, a treat's row and column, the notice of a catch, that a treat hides no tag or leash, and that its number can be read until it reaches the leashes. They check that a pause hides no tag, treat's number or leash, in windows of many sizes. They check that the dogs differ in 16 colors and in 256. The skyline isn't checked.
 - **The keys and the clock.** Which key does what, that steps are really taken at their times, and that a resize or Ctrl-Z reaches the game. The pauses and their cards are compared with a small model of the rules.
-- **What's left to chance.** Which obstacles and smells turn up, the rows of the later treats, which way a dog goes, and where startled dogs cross. Streets, and walks without T or Backspace, are compared with ones that were recorded before there were treats. The least height that each obstacle needs is checked against its picture.
+- **What's left to chance.** Which obstacles and smells turn up, the rows of the later treats, which way a dog goes, and where startled dogs cross. Streets, and walks without T, Backspace or ↓, are compared with ones that were recorded before there were treats. The least height that each obstacle needs is checked against its picture.
 - **The difficulty,** with simulated players of different speeds, with and without treats.
 - **The program itself:** `--seed`, the best score that's printed, suspending at Ctrl-Z, and putting the terminal back. test/run.stet plays a short walk on the built program.
 
