@@ -73,7 +73,7 @@ These hold on every street and for every tangle. They're about the game's state,
 - The leash that's picked as the tightest has the least slack, and the walker is never taller than that.
 - At each step the legs move two rows toward the height that you want, unless they get there or that leash holds them back. So four steps are enough to get as tall as it allows, if its slack stays the same.
 - Asking to be shorter asks for the limit if you had asked for more than that, and otherwise for one row less, down to 1.
-- If the height that you asked for doesn't get by an obstacle, and the leashes allow one that does, a move the way that the game advises asks for a nearer height, and never skips past those that get by.
+- If the height that you asked for doesn't get by an obstacle, and the game doesn't advise untangling, one move the way that it advises asks for a nearer height, and never skips past those that get by.
 - Once the game judges your height ok for an obstacle, you stay at a height that gets by it, unless you ask for another or the tightest leash gets too short for it. The dogs, a wrong pass or Backspace can all shorten that leash. What the tag shows, whether ok, an arrow or "untangle!", is only tested.
 
 **The end and the score**
