@@ -76,6 +76,13 @@ test "Enter after a knot starts a new walk on another street" {
   expect player.game.walk.greatest_height() == 9
 }
 
+test "the walk after the greatest seed has the least" {
+  var player = Player.new(Int.max_value()), fresh = Player.new(Int.min_value())
+  player.press(" aaaaaaaaa\r ")
+  fresh.press("  ")
+  expect player.sees("SIT. STAY.") and Screen.new(player.look()) == Screen.new(fresh.look())
+}
+
 test "Enter starts a walk, goes on after a pause or a knot, and doesn't pause" {
   var player = Player.new(1)
   player.press("\r\r")

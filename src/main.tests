@@ -20,6 +20,21 @@ test "q quits, and the terminal is put back" {
   expect Stdout.out.contains("WALKER")
 }
 
+test "no best walk is printed after leaving from the title" {
+  run_as_written()
+  (key, code) = each(("q", 0), ("\x03", 130))
+  Env.arguments = ["--seed", "7"]
+  Stdin.after(1s, key)
+  expect main() == code and not Stdout.out.contains("Best walk")
+}
+
+test "a walk of no steps is printed as the best, even on the least or the greatest seed" {
+  run_as_written()
+  Env.arguments = ["--seed", each("7", "-9223372036854775808", "9223372036854775807")]
+  Stdin.after(1s, " qq")
+  expect main() == 0 and Stdout.out.ends_with("Best walk: 0 blocks\n")
+}
+
 test "the best walk is printed at the end" {
   run_as_written()
   Env.arguments = ["--seed", "1"]

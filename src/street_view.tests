@@ -36,6 +36,15 @@ test "a bump is announced, and then forgotten" {
   expect not shows(walk, "BONK!")
 }
 
+test "the bump into the first tree is announced after just the steps from 55 to 82" {
+  var player = Player.new(7)
+  player.press(" {right}")
+  for step in 1..=89 {
+    player.walk_to(step)
+    expect player.sees("BONK!") == (55 <= step <= 82)
+  }
+}
+
 test "a knot that a swerve ties under a tree or a piano isn't called a bump" {
   (seed, twists, step, kind, score) =
     each((217, 8, 78, Kind.tree, "0 blocks"), (59, 0, 141, Kind.piano, "1 block"))
@@ -54,6 +63,16 @@ test "a bump whose crossings tie the knot is announced with the score" {
   expect player.sees("BONK! The tree startles the dogs.")
   player.walk_to(102)
   expect player.sees("BONK! The bus shelter startles the dogs.") and player.sees("WHAT A KNOT!")
+}
+
+test "the walker's face shows how near the knot is" {
+  var player = Player.new(7)
+  for (keys, face) in [(" aaaaa", "(•‿•)"), ("a", "(°o°)"), ("z", "(•‿•)"), ("aaaa", "(x_x)")] {
+    player.press(keys)
+    expect player.sees(face)
+  }
+
+  expect player.sees("WHAT A KNOT!")
 }
 
 // A walker of this height at the start of the street, whose leashes allow no more than `limit`.

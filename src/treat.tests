@@ -113,6 +113,17 @@ test "a treat's number and the bus shelter's tag can both be read as they meet" 
   }
 }
 
+test "the bus shelter's tag moves up a row just when the treat gets to it" {
+  var player = Player.new(114)
+  player.press(" {right}")
+  for step in 138..=156 {
+    player.walk_to(step)
+    screen = Screen.new(player.look())
+    levels = [7, 8].filter(level => screen.street_line(level).contains(" 6+ untangle! "))
+    expect levels == [if step <= 140 { 7 } else { 8 }]
+  }
+}
+
 test "a wide window shows the later blocks' treats too" {
   var player = Player.new(7, (300, 24))
   player.press(" ")

@@ -4,7 +4,7 @@ import ./crossing { Crossing, Gap, Way }
 import ./fairness { perfect_walk }
 import ./keys
 import ./onlooker { Screen }
-import ./player { Input, Player, backspace, right }
+import ./player { Input, Player, backspace, right, up }
 import ./walk { Walk }
 
 fn row_with(frame: Frame, text: Str) -> Size? {
@@ -380,4 +380,49 @@ test "following the hints undoes the longest braid, a crossing at a time" {
     player.press("{seen[furthest].hint}")
     expect player.game.walk.braid.crossings == rest
   }
+}
+
+test "the top bar names the tightest leash, and has a meter of its slack" {
+  var player = Player.new(7)
+  for (keys, shown) in [
+    (" ", "Pip   ■■■■■■■■■"),
+    ("aaa", "Otis  ■■■■■■···"),
+    ("aaaaaa", "Otis  ·········"),
+  ] {
+    player.press(keys)
+    expect Screen.new(player.look()).line(0).trim_end().ends_with("Tightest leash: {shown}")
+  }
+}
+
+test "equaling the best isn't beating it" {
+  var player = Player.new(7)
+  player.press(" aaaaaaaaa")
+  expect player.sees("Your best is 0.") and not player.sees("That's your best yet!")
+}
+
+// The line and the column where this text starts, counting from 1 at the top left.
+fn Player.place_of(edit self, text: Str) -> (Int, Int)? {
+  for index, line in @look().text().lines() {
+    if line.cut_text(text) is (before, some(_)) { return (index + 1, before.char_count() + 1) }
+  }
+
+  none
+}
+
+test "the three notices line up, each on a line of its own" {
+  var player = Player.new(7)
+  player.press(" " + up.repeat(4))
+  player.walk_to(50)
+  player.press("   ")
+  player.walk_to(60)
+  expect player.place_of("BONK!") == (2, 18)
+  expect player.place_of("Stopping") == (3, 18)
+  expect player.place_of("Caught a treat!") == (4, 18)
+}
+
+test "the pause card is in the middle of the street, or as near as the ruler's rows allow" {
+  (rows, line) = each((24, 2), (30, 8), (50, 20))
+  var player = Player.new(7, (80, rows))
+  player.press("  ")
+  expect player.place_of("SIT. STAY.")?.0 == line
 }
