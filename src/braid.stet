@@ -297,13 +297,14 @@ proof fn both_crossed(shorter: [Crossing], longer: [Crossing], index: Int, added
   }
 }
 
-// One pass is worth one slack at most.
+// The one with fewer crossings has the same least slack, or one more.
 pub proof fn slack_is_close(a: [Crossing], b: [Crossing]) {
   require are_a_pass_apart(a, b)
 
-  claim (least_slack_of(a) - least_slack_of(b)).abs() <= 1
+  spec gain = least_slack_of(a) - least_slack_of(b)
+  spec goal = if a.size < b.size { 0 <= gain <= 1 } else { -1 <= gain <= 0 }
+  claim goal
 
-  spec goal = (least_slack_of(a) - least_slack_of(b)).abs() <= 1
   prove every i in 0..a.size {
     if lacks(b, a, i) { goal }
   } by {

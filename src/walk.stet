@@ -193,14 +193,7 @@ pub fn Walk.pass(edit self, gap: Gap, way: Way) {
   claim @heel_steps == if @is_knotted() { 0 } else { old @heel_steps }
 
   if @is_knotted() { return }
-  if @braid.undone_by_pass(gap, way) is some(index) and index == @braid.crossings.size - 1 {
-    @last_crossing_at = none
-  }
-
-  @without_last_pass = @braid
-  @braid.pass(gap, way)
-  @height = min(@height, @braid.least_slack())
-  if @braid.least_slack() == 0 { @heel_steps = 0 }
+  @change_braid(:pass(gap, way))
 }
 
 // Whatever the dogs have done since the pass stays done.
@@ -225,12 +218,7 @@ pub fn Walk.take_back_pass(edit self) {
   claim @heel_steps == if @is_knotted() { 0 } else { old @heel_steps }
 
   if @is_knotted() { return }
-  restored = @without_last_pass.take() else return
-  proof braid.slack_is_close(restored.crossings, @braid.crossings)
-  if restored.crossings.last() != @braid.crossings.last() { @last_crossing_at = none }
-  @braid = restored
-  @height = min(@height, @braid.least_slack())
-  if @braid.least_slack() == 0 { @heel_steps = 0 }
+  @change_braid(:take_back)
 }
 
 pub fn Walk.step(edit self) {
@@ -359,7 +347,8 @@ fn Walk.chase_smell(edit self) {
   smell = @chased_smell() else return
   lane = @braid.lane_of(smell.dog)
   if lane == smell.lane { return }
-  @cross_dogs(Crossing { gap: if lane < smell.lane { lane } else { lane - 1 }, way: @random_way() })
+  swerve = Crossing { gap: if lane < smell.lane { lane } else { lane - 1 }, way: @random_way() }
+  @change_braid(:by_dogs(swerve))
 }
 
 // The two dogs in the crossing that's nearest them step back across each other.
@@ -372,13 +361,7 @@ fn Walk.step_back(edit self) {
   claim @without_last_pass?.dogs == (old @without_last_pass)?.dogs
 
   nearest = @braid.crossings.last() else return
-  @last_crossing_at = none
-  if edit @without_last_pass is some(other) {
-    proof braid.stay_a_pass_apart(other.crossings, @braid.crossings, nearest.opposite())
-    other.cross_dogs(nearest.opposite())
-  }
-
-  @braid.cross_dogs(nearest.opposite())
+  @change_braid(:by_dogs(nearest.opposite()))
 }
 
 // An obstacle counts only once, however long the walker scrapes along it, and never at a knot.
@@ -412,7 +395,7 @@ fn Walk.bump(edit self, obstacle: Obstacle) {
     drawn = Crossing { gap: @rng.below(lane_count - 1), way: @random_way() }
     added = if @braid.undone_by_dogs(drawn) is none { drawn } else { drawn.opposite() }
     spec before = @braid.crossings
-    @cross_dogs(added)
+    @change_braid(:by_dogs(added))
 
     // If the drawn crossing would cancel, its opposite can't.
     prove @braid.crossings == before + [added]
@@ -423,20 +406,58 @@ fn Walk.random_way(edit self) -> Way {
   if @rng.chance(0.5) { :over } else { :under }
 }
 
-fn Walk.cross_dogs(edit self, added: Crossing) {
-  proved require not @is_knotted() and @heel_steps == 0
+type BraidChange = pass(Gap, Way) | take_back | by_dogs(Crossing)
 
-  claim @braid.crossings == after_dogs(old @braid.crossings, added)
-  claim least_slack_of(@braid.crossings) >= least_slack_of(old @braid.crossings) - 1
+// Every change of the braid is made here, with all that follows from it.
+fn Walk.change_braid(edit self, change: BraidChange) {
+  proved require not @is_knotted()
+
+  // Only a new crossing lowers the limit, and only by one.
+  claim least_slack_of(old @braid.crossings) - least_slack_of(@braid.crossings)
+    <= if @braid.crossings.size > old @braid.crossings.size { 1 } else { 0 }
   claim @height == min(old @height, least_slack_of(@braid.crossings))
-  claim @without_last_pass?.dogs == (old @without_last_pass)?.dogs
-
-  @last_crossing_at = if @braid.undone_by_dogs(added) is none { @distance } else { none }
-  if edit @without_last_pass is some(other) {
-    proof braid.stay_a_pass_apart(other.crossings, @braid.crossings, added)
-    other.cross_dogs(added)
+  claim @heel_steps == if least_slack_of(@braid.crossings) == 0 { 0 } else { old @heel_steps }
+  claim if change is :by_dogs(added) {
+    @braid.crossings == after_dogs(old @braid.crossings, added)
+      and @braid.dogs == old @braid.dogs
+      and @without_last_pass?.dogs == (old @without_last_pass)?.dogs
+  } else {
+    every dog: Dog { @braid.lane_of(dog) == (old @braid).lane_of(dog) }
   }
 
-  @braid.cross_dogs(added)
-  @height = min(@height, @braid.least_slack())
+  (count_before, last_before) = (@braid.crossings.size, @braid.crossings.last())
+  match change {
+    :pass(gap, way) => {
+      @without_last_pass = @braid
+      @braid.pass(gap, way)
+      prove every dog: Dog { @braid.lane_of(dog) == (old @braid).lane_of(dog) }
+    }
+    :take_back => {
+      restored = @without_last_pass.take() else return
+      proof braid.slack_is_close(restored.crossings, @braid.crossings)
+      @braid = restored
+    }
+    :by_dogs(added) => {
+      // The move is made in both braids, so that it stays done if the last pass is taken back.
+      if edit @without_last_pass is some(other) {
+        proof braid.stay_a_pass_apart(other.crossings, @braid.crossings, added)
+        other.cross_dogs(added)
+      }
+
+      @braid.cross_dogs(added)
+    }
+  }
+
+  // Any move by the dogs ends a slide, and starts another if it adds a crossing. The hand works at
+  // the other end, so a slide goes on unless a different crossing is now the last.
+  if change is :by_dogs(_) {
+    @last_crossing_at = if @braid.crossings.size > count_before { @distance } else { none }
+  } else if @braid.crossings.last() != last_before {
+    @last_crossing_at = none
+  }
+
+  // Whoever made the change, a lower limit pulls the walker down, and a knot ends the heel.
+  limit = @braid.least_slack()
+  @height = min(@height, limit)
+  if limit == 0 { @heel_steps = 0 }
 }
