@@ -4,7 +4,7 @@ import ./braid { Braid, after_dogs, after_pass, are_a_pass_apart, full_slack, le
 import ./crossing { Crossing, Gap, Way, lane_count }
 import ./dog { Dog }
 import ./street { Obstacle, Smell, Street, Treat, block_length }
-import ./walk_spec { after_step_back, after_swerve, is_bump, is_catch, is_startled, swerve_gap }
+import ./walk_spec { after_swerve, is_bump, is_startled, swerve_gap }
 
 // How many rows the legs grow or shrink in one step.
 pub const leg_speed = 2
@@ -222,76 +222,39 @@ pub fn Walk.take_back_pass(edit self) {
 }
 
 pub fn Walk.step(edit self) {
-  // A knot is final, and nothing else stops the walk.
-  claim if (old self).is_knotted() {
-    identical(self, old self)
-  } else {
-    @distance == old @distance + 1
-  }
+  spec before = old self
+  spec treat = before.street.treat_in(before.distance / 120)
 
-  // The legs move two rows toward the wanted height, and only the tightest leash holds them back.
-  spec goal = min(old @wanted_height, least_slack_of(old @braid.crossings))
-  spec moved = max(min(goal, old @height + 2), old @height - 2)
-  claim @height == min(moved, least_slack_of(@braid.crossings))
-  claim @wanted_height == old @wanted_height
+  // The rules of a step. A knot is final, and walk_spec.stet spells out the rest, by subject.
+  claim if before.is_knotted() { identical(self, before) } else { @distance == old @distance + 1 }
+  claim walk_spec.moves_legs(before, self)
+  claim before.is_knotted() or any way: Way { walk_spec.crosses_and_bumps(before, self, way) }
+  claim before.is_knotted() or walk_spec.catches_treat(before, self, treat)
+  claim walk_spec.counts_heel_down(before, self)
+  claim walk_spec.leaves_hand_alone(before, self)
 
-  // A dog may swerve, going over or under, or at heel two may step back. Then the walker bumps an
-  // obstacle that doesn't let legs of that height by, unless it's been bumped already or the swerve
-  // tied the knot. Nothing else happens to the crossings.
-  claim (old self).is_knotted() or any way: Way {
-    gap = swerve_gap(@street.next_smell(@distance), old @braid, @distance)
-    swerved = if old @heel_steps > 0 {
-      after_step_back(old @braid.crossings, @distance)
-    } else {
-      after_swerve(old @braid.crossings, gap, way)
-    }
-
-    here = @street.obstacle_at(@distance)
-    if least_slack_of(swerved) > 0
-        and is_bump(here, min(moved, least_slack_of(swerved)), old @bumped) {
-      @bumped == here and is_startled(swerved, @braid.crossings)
-    } else {
-      @bumped == old @bumped and @braid.crossings == swerved
-    }
-  }
-
-  claim @braid.dogs == old @braid.dogs
-
-  // A step isn't a pass, and doesn't forget one. What Backspace brings back only changes if the
-  // dogs change the braid, and even then the hand's order doesn't.
-  claim @without_last_pass?.dogs == (old @without_last_pass)?.dogs
-  claim if @braid.crossings == old @braid.crossings { @without_last_pass == old @without_last_pass }
-
-  // A step never undoes more than one crossing, and only a bump makes more than one.
-  spec count = old @braid.crossings.size
-  claim count - 1 <= @braid.crossings.size <= count + if @bumped == old @bumped { 1 } else { 4 }
-
-  // Legs at a height that gets by, with one slack to spare for a swerve, never bump.
-  claim if moved < least_slack_of(old @braid.crossings)
-      and not is_bump(@street.obstacle_at(@distance), moved, old @bumped) {
-    @bumped == old @bumped and @height == moved
-  }
-
+  // The claims from here on add no rule. These two are consequences that a player relies on.
   // Each bump is further along than the last, so no obstacle is bumped twice.
   claim if old @bumped is some(earlier) {
     @bumped is some(latest) and (latest == earlier or latest.start > earlier.start)
   }
-
-  // A step counts the heel down, and a bump ends it.
-  claim @heel_steps == if @bumped == old @bumped { max(old @heel_steps - 1, 0) } else { 0 }
 
   // Dogs at heel never tighten a leash, unless the walker bumps something.
   claim if old @heel_steps > 0 and @bumped == old @bumped {
     every handle in 0..lane_count { @braid.slack(handle) >= (old @braid).slack(handle) }
   }
 
-  // A treat is caught just when the step ends with it level with the body, and there's room for it.
-  spec treat = (old @street).treat_in(old @distance / 120)
-  claim if not (old self).is_knotted() and is_catch(treat, @distance, @height, old @treats) {
-    @caught == treat and @treats == old @treats + 1
-  } else {
-    @caught == old @caught and @treats == old @treats
+  // These two are consequences that the proofs in fairness.stet are slow without.
+  // Legs at a height that gets by, with one slack to spare for a swerve, never bump.
+  spec moved = walk_spec.moved_height(before)
+  claim if moved < least_slack_of(old @braid.crossings)
+      and not is_bump(@street.obstacle_at(@distance), moved, old @bumped) {
+    @bumped == old @bumped and @height == moved
   }
+
+  // A step never undoes more than one crossing, and only a bump makes more than one.
+  spec count = old @braid.crossings.size
+  claim count - 1 <= @braid.crossings.size <= count + if @bumped == old @bumped { 1 } else { 4 }
 
   if @is_knotted() { return }
   @distance += 1
