@@ -1,8 +1,7 @@
 // Checks when a walk pauses, through its screen and keys.
 import ./crossing { Crossing }
-import ./fairness { untangled }
 import ./onlooker { Screen, SeenTreat }
-import ./player { Player, right, up }
+import ./player { Input, Player, right, up }
 
 test "tapping pause doesn't hold the street still" {
   var player = Player.new(7)
@@ -56,8 +55,9 @@ test "a knot ends the wait, and the next walk doesn't pause by itself" {
   expect player.game.walk.distance == 30 and not player.sees("Stopping")
 }
 
-type StepCount = Int where 0 <= it <= 25
-type Event = space | enter | escape | q | steps(StepCount) | knot | small_window | suspend
+// The inputs that start, pause or end a walk, and the steps between them.
+type Event = Input
+  where it is :space | :enter | :escape | :q | :steps(_) | :knot | :small_window | :suspend
 
 // When a walk pauses, as NOTES.md and README.md put it.
 type Model {
@@ -77,7 +77,7 @@ const headings: List<(Card, Text)> = [
   (:score, "WHAT A KNOT!"),
 ]
 
-fn Model.follow(edit self, event: Event) {
+fn Model.follow(edit self, event: Input) {
   match (@card, event) {
     (:title, :space | :enter) | (:score, :enter) => self = Model { card: :nothing }
     (:paused, :space | :enter) => (@card, @owed) = (:nothing, 20)
@@ -94,29 +94,9 @@ fn Model.follow(edit self, event: Event) {
   }
 }
 
-fn Player.act(edit self, event: Event) {
-  match event {
-    :space => @press(" ")
-    :enter => @press("\r")
-    :escape => @press("\x1b")
-    :q => @press("q")
-    :knot => @press("a".repeat(20))
-    :suspend => @suspend()
-    :small_window => {
-      @resize((60, 20))
-      @resize((80, 24))
-    }
-    :steps(count) => for _ in 0..count {
-      // The dogs are kept from tying a knot of their own.
-      if not @game.walk.is_knotted() { @game.walk = untangled(@game.walk) }
-      @wait(1)
-    }
-  }
-}
-
 // Returns false once the player has quit.
-fn play_both(edit player: Player, edit model: Model, event: Event) -> Bool {
-  player.act(event)
+fn play_both(edit player: Player, edit model: Model, event: Input) -> Bool {
+  player.give(event)
   model.follow(event)
   expect player.session.has_quit() == model.has_quit
   if model.has_quit { return false }
@@ -130,15 +110,15 @@ fn play_both(edit player: Player, edit model: Model, event: Event) -> Bool {
 test "whatever is pressed, a walk pauses just when the rules say" (events: List<Event>) {
   set_time_limit(120s)  // It draws a screen at each step.
   var player = Player.new(7), model = Model {}
-  for event in [Event.space] + events.first_items(30) {
+  for event in [Input.space] + events.first_items(30) {
     if not play_both(edit player, edit model, event) { return }
   }
 }
 
 test "each kind of pause is followed by 20 steps, whenever the next is asked for" {
   var player = Player.new(7), model = Model {}
-  pause = each(Event.space, Event.small_window, Event.suspend)
-  key = each(Event.space, Event.escape, Event.q)
+  pause = each(Input.space, Input.small_window, Input.suspend)
+  key = each(Input.space, Input.escape, Input.q)
   sooner = each(0, 19, 20, 21)
   for event in [:space, :steps(3), pause, :enter, :steps(sooner), key, :steps(21), :space, key] {
     expect play_both(edit player, edit model, event)
@@ -148,14 +128,14 @@ test "each kind of pause is followed by 20 steps, whenever the next is asked for
 test "time away at the title or at a knot doesn't make a walk's first pause wait" {
   var player = Player.new(7)
   player.press(each("", " aaaaaaaaa", "   aaaaaaaaa"))
-  player.act(each(Event.small_window, Event.suspend))
+  player.give(each(Input.small_window, Input.suspend))
   player.press("\r ")
   expect player.sees("SIT. STAY.")
 }
 
 test "a small window or Ctrl-Z ends the wait, and going on forgets the key that was pressed" {
   var player = stopping(" ")
-  player.act(each(Event.small_window, Event.suspend))
+  player.give(each(Input.small_window, Input.suspend))
   expect player.sees("SIT. STAY.") and not player.sees("Stopping")
   player.press(" ")
   player.wait(30)

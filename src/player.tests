@@ -2,6 +2,7 @@
 import extra/term_ui as ui
 import extra/tui { Frame }
 import ./crossing { Gap, Way }
+import ./fairness { untangled }
 import ./game { Game }
 import ./keys
 import ./view
@@ -35,6 +36,11 @@ pub fn Player.resize(edit self, size: (Int, Int)) {
   _ = @look()
 }
 
+// Makes the window too small for the game.
+pub fn Player.shrink(edit self) { @resize((60, 20)) }
+
+pub fn Player.restore(edit self) { @resize((80, 24)) }
+
 // Ctrl-Z, and then fg. A suspended Session takes no more keys, so a new one takes its place.
 pub fn Player.suspend(edit self) {
   @session.send_keys("\x1a")
@@ -57,7 +63,9 @@ pub fn Player.let_pass(edit self, time: Duration) {
   _ = @look()
 }
 
-// A key, or so many milliseconds without one.
+pub type StepCount = Int where 0 <= it <= 25
+
+// Something that happens to the game. A test that generates these says which kinds, by a `where`.
 pub type Input =
   | pass(Gap, Way)
   | take_back
@@ -69,8 +77,13 @@ pub type Input =
   | space
   | enter
   | escape
+  | q
+  | knot  // enough passes to tie one in any braid
   | suspend
-  | wait(u8)
+  | small_window      // which is then made large again
+  | wait(u8)          // milliseconds
+  | steps(StepCount)  // with the dogs kept from tying a knot of their own
+  | skip_ahead        // 25 steps that aren't drawn
 
 pub fn Player.give(edit self, input: Input) {
   match input {
@@ -84,8 +97,21 @@ pub fn Player.give(edit self, input: Input) {
     :space => @press(" ")
     :enter => @press("\r")
     :escape => @press("\x1b")
+    :q => @press("q")
+    :knot => @press("a".repeat(20))
     :suspend => @suspend()
+    :small_window => {
+      @shrink()
+      @restore()
+    }
     :wait(ms) => @let_pass(Duration.from_ms(ms))
+    :steps(count) => for _ in 0..count {
+      if not @game.walk.is_knotted() { @game.walk = untangled(@game.walk) }
+      @wait(1)
+    }
+    :skip_ahead => if @game.phase() is :walking {
+      for _ in 0..25 { @game.walk.step() }
+    }
   }
 }
 

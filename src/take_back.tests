@@ -1,7 +1,7 @@
 // Takes passes back with Backspace, through the screen and the keys.
 import ./crossing { Crossing, Gap }
 import ./onlooker { Screen }
-import ./player { Player, backspace, right, up }
+import ./player { Input, Player, backspace, right, up }
 
 // What A, S, D or F leaves between loose leashes.
 fn rising(gap: Gap) -> Crossing { Crossing { gap, way: :under } }
@@ -88,12 +88,7 @@ test "Backspace does nothing on the title or in a pause, and works while the wal
 test "the last pass outlasts a small window and Ctrl-Z" {
   var player = Player.new(7)
   player.press(" a")
-  if each(true, false) {
-    player.suspend()
-  } else {
-    for size in [(60, 20), (80, 24)] { player.resize(size) }
-  }
-
+  player.give(each(Input.suspend, Input.small_window))
   player.expect_ignored(backspace)
   player.press(" {backspace}")
   expect player.crossings() == []

@@ -3,7 +3,7 @@ import ./crossing { Crossing }
 import ./dog { Dog }
 import ./fairness { perfect_walk, untangled }
 import ./onlooker { Screen, SeenTreat }
-import ./player { Player, right, up }
+import ./player { Input, Player, right, up }
 
 // Whether any of a bone shows on the walker's side of the street.
 fn Player.sees_bone(edit self) -> Bool {
@@ -216,12 +216,7 @@ test "T does nothing on the title or in a pause, and works while the walk is sto
 test "any pause holds the count of steps at heel" {
   var player = Player.new(7)
   player.press(" t")
-  match each(0..3) {
-    0 => player.press(" ")
-    1 => player.suspend()
-    else => for size in [(60, 20), (80, 24)] { player.resize(size) }
-  }
-
+  player.give(each(Input.space, Input.suspend, Input.small_window))
   player.wait(50)
   expect player.sees("SIT. STAY.") and player.sees("Heel! 18")
   player.press(" ")

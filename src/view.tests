@@ -2,7 +2,6 @@ import extra/tui
 import ./braid { Braid }
 import ./crossing { Crossing, Gap, Way }
 import ./fairness { perfect_walk }
-import ./keys
 import ./onlooker { Screen }
 import ./player { Input, Player, backspace, right, up }
 import ./walk { Walk }
@@ -46,7 +45,7 @@ test "a window that's too small pauses the walk" {
   player.resize(each((79, 24), (80, 23), (1, 1), (0, 0)))
   player.wait(5)
   expect player.game.phase() is :paused and player.game.walk.distance == 2
-  player.resize((60, 20))
+  player.shrink()
   expect player.sees("needs 80 columns and 24 rows")
   player.resize((200, 60))
   expect player.sees("Mabel")
@@ -55,7 +54,7 @@ test "a window that's too small pauses the walk" {
 test "keys can't tie a knot in a walk that a small window hides" {
   var player = Player.new(1)
   player.press(" ")
-  player.resize((60, 20))
+  player.shrink()
   player.wait(each(0, 1))
   player.press(each("", " ") + "aaaaaaaaa")
   expect player.game.walk.braid.crossings == [] and player.game.phase() is :paused
@@ -64,25 +63,28 @@ test "keys can't tie a knot in a walk that a small window hides" {
 test "a knot's score is still there when the window is large again" {
   var player = Player.new(1)
   player.press(" aaaaaaaaa")
-  player.resize((60, 20))
+  player.shrink()
   player.press(each(" ", "\r"))
-  player.resize((80, 24))
+  player.restore()
   expect player.sees("You covered 0 blocks.")
 }
 
 test "Q quits from a small window, as it says" {
   var player = Player.new(1)
   player.press(" ")
-  player.resize((60, 20))
+  player.shrink()
   expect player.sees("press Q to quit")
   player.press(each("q", "Q"))
   expect player.session.has_quit()
 }
 
+// Any one key but Q, or some time without one.
+type KeyOrWait = Input where it is not :q | :knot | :small_window | :steps(_) | :skip_ahead
+
 test "whatever happens while a small window hides the game, it comes back as it was left" (
   columns: u8,
   rows: u8,
-  hidden: List<Input>,
+  hidden: List<KeyOrWait>,
 ) {
   set_time_limit(120s)  // It draws a screen after each input.
 
@@ -95,7 +97,7 @@ test "whatever happens while a small window hides the game, it comes back as it 
 
   player.resize(each((columns % 80, Int(rows)), (Int(columns), rows % 24)))
   for input in hidden { player.give(input) }
-  player.resize((80, 24))
+  player.restore()
   expect player.look().text() == undisturbed.look().text()
   expect player.game.walk.wanted_height == undisturbed.game.walk.wanted_height
 }
@@ -151,7 +153,7 @@ test "a knot shows the whole blocks covered, and the best outlasts a worse walk"
   expect_true_picture(player.look(), player.game)
 }
 
-test "the score card stays just as it is, whatever is pressed but Enter" (inputs: List<Input>) {
+test "the score card stays just as it is, whatever is pressed but Enter" (inputs: List<KeyOrWait>) {
   set_time_limit(120s)  // It draws a screen after each input.
   var player = Player.new(1)
   player.press(" aaaaaaaaa")
@@ -166,8 +168,6 @@ test "the score card stays just as it is, whatever is pressed but Enter" (inputs
     expect player.look().text() == card
   }
 }
-
-type Action = pass(Gap, Way) | take_back | treat | space | enter | wait
 
 // Follows every leash through the crossings, as a player would by eye.
 fn slacks_by_name(braid: Braid) -> Map<Text, Int> {
@@ -264,6 +264,9 @@ fn expect_true_picture(frame: Frame, game: Game) {
   }
 }
 
+// The inputs that change the braid or the card.
+type Action = Input where it is :pass(_, _) | :take_back | :treat | :space | :enter | :skip_ahead
+
 test "the leash with the least slack is highlighted on every screen" (
   seed: Int,
   actions: List<Action>,
@@ -273,17 +276,7 @@ test "the leash with the least slack is highlighted on every screen" (
   expect_true_picture(player.look(), player.game)
   player.press(" ")
   for action in actions {
-    match action {
-      :pass(gap, way) => player.press("{keys.pass_key(gap, way)}")
-      :take_back => player.press(backspace)
-      :treat => player.press("t")
-      :space => player.press(" ")
-      :enter => player.press("\r")
-      :wait => if player.game.phase() is :walking {
-        for _ in 0..25 { player.game.walk.step() }
-      }
-    }
-
+    player.give(action)
     expect_true_picture(player.look(), player.game)
   }
 }
