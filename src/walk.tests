@@ -10,6 +10,10 @@ fn Walk.undo_nearest(edit self) {
   if @braid.crossings.first() is some(nearest) { @pass(nearest.gap, nearest.way) }
 }
 
+fn Walk.undo_all(edit self) {
+  for _ in 0..@braid.crossings.size { @undo_nearest() }
+}
+
 // This player only starts for an obstacle's height once the last one is behind them.
 fn Walk.step_perfectly(edit self) {
   if @street.obstacle_on(@distance / street.lot_length) is some(next) {
@@ -83,7 +87,7 @@ fn walk_onto_shelter(seed: Int, height: Height) -> (Walk, Obstacle) {
   var walk = Walk.new(seed)
   shelter = walk.street.obstacle_on(2) else panic("the lot is empty")
   while walk.distance < shelter.start {
-    while not walk.braid.crossings.is_empty() { walk.undo_nearest() }
+    walk.undo_all()
     if walk.distance == shelter.start - street.clear_length { walk.reach_for(height) }
     walk.step()
   }
@@ -101,7 +105,7 @@ test "a bump adds three crossings, once for each obstacle" {
   by_dogs = if walk.distance % steps_per_swerve == 0 { 1 } else { 0 }
   expect 3 <= walk.braid.crossings.size <= 3 + by_dogs
   while walk.distance < shelter.end() {
-    while not walk.braid.crossings.is_empty() { walk.undo_nearest() }
+    walk.undo_all()
     walk.step()
     expect walk.braid.crossings.size <= 1
   }
@@ -109,7 +113,7 @@ test "a bump adds three crossings, once for each obstacle" {
 
 test "a crossing pulls the walker down onto the obstacle below" {
   var (walk, shelter) = walk_onto_shelter(3, 6)
-  while not walk.braid.crossings.is_empty() { walk.undo_nearest() }
+  walk.undo_all()
   walk.twist(0, 4)
   expect walk.height == 5 and walk.bumped != shelter
   walk.step()
@@ -247,7 +251,28 @@ test "a knot ends the heel, and no treat is spent after it" {
   expect walk.is_knotted() and not walk.is_at_heel() and walk.treats == treats
 }
 
-type Move = pass(Gap, Way) | reach(Height) | unpick | treat | steps(u8)
+type Move =
+  | pass(Crossing)
+  | unpick    // the nearest crossing
+  | untangle  // all of them
+  | take_back
+  | reach(Height)
+  | treat
+  | steps(StepCount)
+
+type StepCount = Int where 0 <= it < 50
+
+fn Walk.make(edit self, move: Move) {
+  match move {
+    :pass(pass) => @pass(pass.gap, pass.way)
+    :unpick => @undo_nearest()
+    :untangle => @undo_all()
+    :take_back => @take_back_pass()
+    :reach(height) => @reach_for(height)
+    :treat => @give_treat()
+    :steps(count) => @take_steps(count)
+  }
+}
 
 test "the pouch and the heel agree with a tally, and no leash tightens at heel" (
   seed: Int,
@@ -256,9 +281,6 @@ test "the pouch and the heel agree with a tally, and no leash tightens at heel" 
   var walk = Walk.new(seed), caught = 0, given = 0, heel_until = 0
   for move in moves {
     match move {
-      :pass(gap, way) => walk.pass(gap, way)
-      :reach(height) => walk.reach_for(height)
-      :unpick => for _ in 0..20 { walk.undo_nearest() }
       :treat => {
         if given <= caught and walk.distance >= heel_until and not walk.is_knotted() {
           (given, heel_until) = (given + 1, walk.distance + 18)
@@ -266,7 +288,7 @@ test "the pouch and the heel agree with a tally, and no leash tightens at heel" 
 
         walk.give_treat()
       }
-      :steps(count) => for _ in 0..count % 50 {
+      :steps(count) => for _ in 0..count {
         if walk.is_knotted() { break }
         before = copy walk
         walk.step()
@@ -278,6 +300,7 @@ test "the pouch and the heel agree with a tally, and no leash tightens at heel" 
         above = walk.street.treat_in(walk.blocks()).level - walk.height
         if walk.distance % 120 == 46 and 1 <= above <= 3 and caught - given < 2 { caught += 1 }
       }
+      else => walk.make(move)
     }
 
     expect walk.treats == 1 + caught - given
@@ -359,8 +382,6 @@ test "a crossing that comes back ties the knot, if the dogs have used up its sla
   expect walk.is_knotted() and walk.height == 0 and not walk.is_at_heel()
 }
 
-type Fumble = pass(Crossing) | unpick | take_back | treat | steps(u8)
-
 // Crossings at separate gaps slide past each other, so this is the order that can't change.
 fn order_in_each_lane(braid: Braid) -> List<List<Crossing>> {
   List.filled_by(5, lane => braid.crossings.filter(each => each.touches(lane)))
@@ -368,30 +389,25 @@ fn order_in_each_lane(braid: Braid) -> List<List<Crossing>> {
 
 test "whatever came between, taking a pass back once is like making the opposite pass" (
   seed: Int,
-  fumbles: List<Fumble>,
+  moves: List<Move>,
 ) {
   var walk = Walk.new(seed), last_pass: Crossing? = none
-  for fumble in fumbles {
-    match fumble {
-      :pass(pass) => {
-        last_pass = pass
-        walk.pass(pass.gap, pass.way)
-      }
-      :unpick => {
-        last_pass = walk.braid.crossings.first() else last_pass
-        walk.undo_nearest()
-      }
+  for move in moves {
+    before = copy walk
+    walk.make(move)
+    match move {
+      :pass(pass) => last_pass = pass
+      :unpick => last_pass = before.braid.crossings.first() else last_pass
+      :untangle => last_pass = before.braid.crossings.last() else last_pass
       :take_back => {
-        var by_hand = copy walk
+        var by_hand = copy before
         if last_pass.take() is some(pass) { by_hand.pass(pass.gap, pass.opposite().way) }
-        walk.take_back_pass()
         expect order_in_each_lane(walk.braid) == order_in_each_lane(by_hand.braid)
         expect walk.braid.dogs == by_hand.braid.dogs and walk.height == by_hand.height
         expect walk.heel_steps == by_hand.heel_steps
         expect walk.last_crossing_at == by_hand.last_crossing_at
       }
-      :treat => walk.give_treat()
-      :steps(count) => walk.take_steps(count % 30)
+      :reach(_) | :treat | :steps(_) => {}
     }
   }
 }
