@@ -1,5 +1,4 @@
 import ./crossing { Crossing }
-import ./onlooker { Screen }
 import ./player { Player, down, left, right, up }
 
 test "nothing moves before the start or during a pause" {
@@ -37,7 +36,7 @@ test "↓ from above the limit asks for the limit, and then for a row less" {
     ("{down}", 5, 9, 5),
   ] {
     player.press(keys)
-    expect Screen.new(player.look()).marked_heights() == [mark]
+    expect player.marks() == [mark]
     player.walk_to(step)
     expect player.sees("Height {height} of 6")
   }
@@ -48,7 +47,7 @@ test "↓ never asks for less than 1" {
   player.press(" {right}aaaaaaaa")
   for _ in 0..2 {
     player.press(down)
-    expect Screen.new(player.look()).marked_heights() == [1]
+    expect player.marks() == [1]
   }
 }
 
@@ -80,7 +79,7 @@ test "the walk after the greatest seed has the least" {
   var player = Player.new(Int.max_value()), fresh = Player.new(Int.min_value())
   player.press(" aaaaaaaaa\r ")
   fresh.press("  ")
-  expect player.sees("SIT. STAY.") and Screen.new(player.look()) == Screen.new(fresh.look())
+  expect player.sees("SIT. STAY.") and player.screen() == fresh.screen()
 }
 
 test "Enter starts a walk, goes on after a pause or a knot, and doesn't pause" {

@@ -170,6 +170,5 @@ test "the tree's tag and the treat's number can be read beside the pause card" {
   player.walk_to(step)
   player.press(" ")
   for text in ["SIT. STAY.", "Space: walk on", "Q: quit", "1-3 ↓"] { expect player.sees(text) }
-  expect Screen.new(player.look()).treats()
-    == [SeenTreat { number: 6, level: 6, column: 51 - step }]
+  expect player.screen().treats() == [SeenTreat { number: 6, level: 6, column: 51 - step }]
 }

@@ -1,10 +1,11 @@
 // Plays the game through its screen and keys, with no terminal.
 import extra/term_ui as ui
 import extra/tui { Frame }
-import ./crossing { Gap, Way }
+import ./crossing { Crossing, Gap, Way }
 import ./fairness { untangled }
 import ./game { Game }
 import ./keys
+import ./onlooker { Screen }
 import ./view
 
 pub data Player { game: Game, session: ui.Session }
@@ -18,6 +19,25 @@ pub fn Player.look(edit self) -> Frame {
 }
 
 pub fn Player.sees(edit self, text: Str) -> Bool { @look().text().contains(text) }
+
+pub fn Player.screen(edit self) -> Screen { Screen.new(@look()) }
+
+// The crossings that are drawn, from the hand to the dogs.
+pub fn Player.crossings(edit self) -> List<Crossing> {
+  @screen().crossings().map(seen => seen.crossing)
+}
+
+// The heights that are marked on the ruler.
+pub fn Player.marks(edit self) -> List<Int> { @screen().marked_heights() }
+
+// The line and the column where this text starts, counting from 1 at the top left.
+pub fn Player.place_of(edit self, text: Str) -> (Int, Int)? {
+  for index, line in @look().text().lines() {
+    if line.cut_text(text) is (before, some(_)) { return (index + 1, before.char_count() + 1) }
+  }
+
+  none
+}
 
 pub fn Player.press(edit self, keys: Str) {
   @session.send_keys(keys)

@@ -2,6 +2,7 @@ import extra/tui { Frame }
 import ./fairness { perfect_walk, untangled }
 import ./onlooker { Screen, SeenTreat }
 import ./player { Player, down, right }
+import ./seeds { quiet_start, tree_first }
 import ./street { Street }
 import ./walk { Height }
 
@@ -10,9 +11,6 @@ fn shows(walk: Walk, text: Str) -> Bool {
   paint(walk, 80, 12).show(edit frame, 0)
   frame.text().contains(text)
 }
-
-// On this street, the first obstacle is a bus shelter, and no dog swerves before it.
-const quiet_start = 3
 
 test "a tag says what to do about an obstacle" {
   var walk = Walk.new(quiet_start)
@@ -123,7 +121,7 @@ test "the height that was asked for is marked, wherever the legs and the limit a
   player.game.walk = standing_at(each(1..=9), each(1, 5, 9))
   asked = each(1..=9)
   player.game.walk.reach_for(asked)
-  expect Screen.new(player.look()).marked_heights() == [asked]
+  expect player.marks() == [asked]
 }
 
 test "the walker's body is drawn clear of an obstacle at just the heights that get by" {
@@ -141,9 +139,6 @@ test "the walker's body is drawn clear of an obstacle at just the heights that g
   expect obstacle[hat..coat + 1].all(row => row.is_blank()) == kind.lets_by(walk.height)
 }
 
-// On this street, the first obstacle is a tree, and the second is a bus shelter.
-const tree_first = 7
-
 fn first_obstacle(walk: Walk) -> Obstacle {
   walk.street.obstacle_on(1) else panic("the lot is empty")
 }
@@ -154,11 +149,11 @@ test "a tag doesn't say ok while the legs are set to spring up into the tree" {
   player.press(" {right}aaaaaa")
   player.wait(4)
   expect player.sees("Height 3 of 3") and player.sees("1-3 ↓")
-  expect Screen.new(player.look()).marked_heights() == [9]
+  expect player.marks() == [9]
 
   player.wait(each(0, 35))
   player.press(down)
-  expect Screen.new(player.look()).marked_heights() == [3] and player.sees("1-3 ok")
+  expect player.marks() == [3] and player.sees("1-3 ok")
 
   player.wait(tree.start - player.game.walk.distance)
   player.press("zzzzzz")
@@ -177,7 +172,7 @@ test "obeying the taxi stand's ↓ gets the walker by" {
   player.walk_to(503)
   expect player.sees("Height 3 of 3") and player.sees("3-4 ↓")
   player.press(down)
-  expect Screen.new(player.look()).marked_heights() == [3]
+  expect player.marks() == [3]
   expect player.sees("3-4 ok")
 
   // Step 518 is its last column, and the tag goes with the next.
@@ -200,7 +195,7 @@ test "the tree's tag, the walker and the leashes are whole until the tree is pas
   tree = first_obstacle(player.game.walk)
   player.press(" ")
   while player.game.walk.distance < tree.end() {
-    screen = Screen.new(player.look())
+    screen = player.screen()
     expect screen.street_line(5).contains(" 1-3 ok ")
     expect screen.has_whole_walker(1)
     for lane in 0..5 { expect screen.leash(lane).drop == 1 }
@@ -228,6 +223,18 @@ fn expect_whole_tags(screen: Screen, walk: Walk) {
   }
 }
 
+// Each treat between the leashes and the right edge has its number in its own row and column.
+fn expect_treats_readable(screen: Screen, walk: Walk) {
+  seen = screen.treats()
+  for block in walk.blocks()..=(walk.distance + screen.columns) / 120 {
+    treat = walk.street.treat_in(block)
+    column = 5 + treat.distance - walk.distance
+    if 14 <= column < screen.columns {
+      expect seen.has(SeenTreat { number: treat.level, level: treat.level, column })
+    }
+  }
+}
+
 type Lot = Int where 0 <= it < 30
 
 // From these, a bump and a swerve together can't tie a knot.
@@ -242,6 +249,20 @@ fn take_up(edit walk: Walk, stance: Stance) {
   for _ in stance.limit..9 { walk.pass(0, :over) }
 }
 
+// Takes this many steps. Before each, it lets `prepare` change the walk, and then checks that every
+// treat's number, tag and leash can be read.
+fn expect_readable_steps(edit player: Player, count: Int, prepare: fn(edit Walk, Int)) {
+  for step in 0..count {
+    if player.game.phase() is :paused { player.press(" ") }
+    prepare(edit player.game.walk, step)
+    screen = player.screen()
+    expect_treats_readable(screen, player.game.walk)
+    expect_whole_tags(screen, player.game.walk)
+    for lane in 0..5 { expect screen.leash(lane).drop == player.game.walk.height }
+    player.game.walk.step()
+  }
+}
+
 test "every tag is whole and true until its obstacle is past, and hides no leash" (
   seed: Int,
   lot: Lot,
@@ -254,15 +275,9 @@ test "every tag is whole and true until its obstacle is past, and hides no leash
 
   // For the first 20 steps, the screen says "Stopping" too.
   player.press("    ")
-  for step in 0..45 {
-    if player.game.phase() is :paused { player.press(" ") }
-    take_up(edit player.game.walk, if step % 10 < 5 { first } else { second })
-    screen = Screen.new(player.look())
-    expect_treats_readable(screen, player.game.walk)
-    expect_whole_tags(screen, player.game.walk)
-    for lane in 0..5 { expect screen.leash(lane).drop == player.game.walk.height }
-    player.game.walk.step()
-  }
+  expect_readable_steps(edit player, 45, (edit walk, step) => {
+    take_up(edit walk, if step % 10 < 5 { first } else { second })
+  })
 }
 
 type Distance = Int where 0 <= it < 1200
@@ -303,7 +318,7 @@ test "a pause leaves the highest treat and the highest tag in view, with any num
 }
 
 fn expect_pause_hides_nothing(edit player: Player) {
-  walking = Screen.new(player.look())
+  walking = player.screen()
   player.press(" ")
   frame = player.look()
   paused = Screen.new(frame)
@@ -319,26 +334,12 @@ test "a tag that has just come into view stays whole when it grows" {
   var player = Player.new(each(0..40))
   kind = first_obstacle(player.game.walk).kind
   player.press(" ")
-  while not Screen.new(player.look())
-      .tags()
-      .any(tag => tag.text == true_tag(player.game.walk, kind)) {
+  while not player.screen().tags().any(tag => tag.text == true_tag(player.game.walk, kind)) {
     player.wait(1)
   }
 
   player.press("aaaaaaaa")
-  expect Screen.new(player.look()).tags()[0].text == true_tag(player.game.walk, kind)
-}
-
-// Each treat between the leashes and the right edge has its number in its own row and column.
-fn expect_treats_readable(screen: Screen, walk: Walk) {
-  seen = screen.treats()
-  for block in walk.blocks()..=(walk.distance + screen.columns) / 120 {
-    treat = walk.street.treat_in(block)
-    column = 5 + treat.distance - walk.distance
-    if 14 <= column < screen.columns {
-      expect seen.has(SeenTreat { number: treat.level, level: treat.level, column })
-    }
-  }
+  expect player.screen().tags()[0].text == true_tag(player.game.walk, kind)
 }
 
 type Block = Int where 1 <= it < 10
@@ -353,13 +354,9 @@ test "a treat's number and every tag can be read, all the way to the leashes" (
   var player = Player.new(seed, if seed % 4 == 0 { (131, 30) } else { (80, 24) })
   player.game.walk = perfect_walk(seed, 120 * block - 30)
   player.press(" ")
-  for step in 0..70 {
-    take_up(edit player.game.walk, if step % 10 < 5 { first } else { second })
-    screen = Screen.new(player.look())
-    expect_treats_readable(screen, player.game.walk)
-    expect_whole_tags(screen, player.game.walk)
-    player.game.walk.step()
-  }
+  expect_readable_steps(edit player, 70, (edit walk, step) => {
+    take_up(edit walk, if step % 10 < 5 { first } else { second })
+  })
 }
 
 // Finds a street where the third block's treat is on the row of a phone box's tag, and just before
@@ -382,15 +379,10 @@ test "a treat hides no tag or leash on its way past, at any height" {
   var player = Player.new(seed)
   player.game.walk = perfect_walk(seed, 268)
   player.press(" ")
-  while player.game.walk.distance < 292 {
-    take_up(edit player.game.walk, stance)
+  expect_readable_steps(edit player, 292 - 268, (edit walk, _) => {
+    take_up(edit walk, stance)
 
     // One more crossing makes the tag as long as it gets.
-    if stance.limit == 5 { player.game.walk.pass(0, :over) }
-    screen = Screen.new(player.look())
-    expect_treats_readable(screen, player.game.walk)
-    expect_whole_tags(screen, player.game.walk)
-    for lane in 0..5 { expect screen.leash(lane).drop == player.game.walk.height }
-    player.game.walk.step()
-  }
+    if stance.limit == 5 { walk.pass(0, :over) }
+  })
 }

@@ -1,25 +1,18 @@
 // Takes passes back with Backspace, through the screen and the keys.
 import ./crossing { Crossing, Gap }
-import ./onlooker { Screen }
 import ./player { Input, Player, backspace, right, up }
 
 // What A, S, D or F leaves between loose leashes.
 fn rising(gap: Gap) -> Crossing { Crossing { gap, way: :under } }
 
-fn Player.crossings(edit self) -> List<Crossing> {
-  Screen.new(@look()).crossings().map(seen => seen.crossing)
-}
-
 // The labels at the left, from the top, with the highlighted one in brackets.
 fn Player.hand(edit self) -> Text {
-  screen = Screen.new(@look())
+  screen = @screen()
   leashes = List.filled_by(5, lane => screen.leash(lane))
   leashes
     .map(leash => if leash.label_style.reverse { "[{leash.label}]" } else { leash.label })
     .join(", ")
 }
-
-fn Player.marks(edit self) -> List<Int> { Screen.new(@look()).marked_heights() }
 
 test "either code for Backspace takes back a pass, once" {
   key = each("\x7f", "\x08")
@@ -146,23 +139,4 @@ test "a knot isn't taken back, and the next walk has no pass to take back" {
   player.press("\r")
   player.expect_ignored(backspace)
   expect player.game.walk.street.seed == 8 and player.crossings() == []
-}
-
-test "the title card explains Backspace, and all of it fits in 80 by 24" {
-  var player = Player.new(7)
-  for line in [
-    "THE VERY TALL DOG WALKER",
-    "Stride over what stands in your way, and duck what hangs.",
-    "Each crossing uses up slack, and the tightest leash limits",
-    "your height. Run out of slack and it all ends in a knot.",
-    "A S D F pass a leash over the next, which undoes a \u{2572}",
-    "Z X C V pass it under the next one, which undoes a \u{2571}",
-    "Start with the crossings nearest your hand.",
-    "Backspace takes back your last pass.",
-    "Catch treats from balloons with your coat, face or hat.",
-    "T gives one: the dogs heel for 18 steps, undoing crossings.",
-    "Space: walkies!    Q: quit",
-  ] {
-    expect player.sees(line)
-  }
 }

@@ -7,7 +7,7 @@ import ./player { Input, Player, right, up }
 
 // Whether any of a bone shows on the walker's side of the street.
 fn Player.sees_bone(edit self) -> Bool {
-  screen = Screen.new(@look())
+  screen = @screen()
   [5, 6, 7, 8, 9].any(level => screen.street_line(level).char_list()[..9].has('●'))
 }
 
@@ -91,7 +91,7 @@ test "a treat scrolls in on its row, under a balloon, as many columns off as it 
 
   // The walker's face is in column 5, and the leashes end in column 13.
   while treat.distance - player.game.walk.distance > 10 {
-    screen = Screen.new(player.look())
+    screen = player.screen()
     column = 5 + treat.distance - player.game.walk.distance
     if column < screen.columns {
       expect screen.treats().has(SeenTreat { number: treat.level, level: treat.level, column })
@@ -107,7 +107,7 @@ test "a treat's number and the bus shelter's tag can both be read as they meet" 
   player.press(" {right}")
   for step in 94..=157 {
     player.walk_to(step)
-    screen = Screen.new(player.look())
+    screen = player.screen()
     expect screen.treats().has(SeenTreat { number: 7, level: 7, column: 171 - step })
     if 143 <= step <= 156 { expect screen.tags()[0].text == " 6+ untangle! " }
   }
@@ -118,7 +118,7 @@ test "the bus shelter's tag moves up a row just when the treat gets to it" {
   player.press(" {right}")
   for step in 138..=156 {
     player.walk_to(step)
-    screen = Screen.new(player.look())
+    screen = player.screen()
     levels = [7, 8].filter(level => screen.street_line(level).contains(" 6+ untangle! "))
     expect levels == [if step <= 140 { 7 } else { 8 }]
   }
@@ -127,7 +127,7 @@ test "the bus shelter's tag moves up a row just when the treat gets to it" {
 test "a wide window shows the later blocks' treats too" {
   var player = Player.new(7, (300, 24))
   player.press(" ")
-  expect Screen.new(player.look()).treats().map(seen => seen.column) == [51, 171, 291]
+  expect player.screen().treats().map(seen => seen.column) == [51, 171, 291]
 }
 
 test "a catch is announced for 20 steps, beside a bump and Stopping" {
@@ -147,7 +147,7 @@ test "dogs at heel untwist, and really change lanes" {
   expect ["Treats 0", "Heel! 18 ", " Pip   3 ", " Otis  3 "].all(text => player.sees(text))
   player.walk_to(3)
   expect ["Heel! 15 ", " Pip   4 ", " Otis  4 "].all(text => player.sees(text))
-  expect player.dogs()[0] == :otis and Screen.new(player.look()).leash(0).times_crossed == 5
+  expect player.dogs()[0] == :otis and player.screen().leash(0).times_crossed == 5
   for step in 4..18 {
     player.walk_to(step)
     expect player.sees(" Heel! {18 - step} ")
@@ -239,22 +239,7 @@ test "no smell is shown as being chased at heel" {
   player.walk_to(22)
   for (keys, is_chased) in [("", true), ("t", false)] {
     player.press(keys)
-    smells = Screen.new(player.look()).rows.flat_map(row => row.filter(cell => cell.glyph == '≈'))
+    smells = player.screen().rows.flat_map(row => row.filter(cell => cell.glyph == '≈'))
     expect smells.map(cell => cell.style.bold) == [is_chased]
   }
-}
-
-test "the title card explains treats, and the bar names T and all the other keys" {
-  var player = Player.new(7)
-  for text in [
-    "THE VERY TALL DOG WALKER",
-    "Catch treats from balloons with your coat, face or hat.",
-    "T gives one: the dogs heel for 18 steps, undoing crossings.",
-    "Space: walkies!    Q: quit",
-  ] {
-    expect player.sees(text)
-  }
-
-  expect Screen.new(player.look()).line(23)
-    == " ↑↓ height  → tallest  ← lowest  ASDF over \u{2572}  ZXCV under \u{2571}  T treat  Space pause"
 }

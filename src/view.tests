@@ -4,18 +4,15 @@ import ./crossing { Crossing, Gap, Way }
 import ./fairness { perfect_walk }
 import ./onlooker { Screen }
 import ./player { Input, Player, backspace, right, up }
+import ./seeds { busy_start }
 import ./walk { Walk }
-
-fn row_with(frame: Frame, text: Str) -> Size? {
-  frame.text().lines().find_where(line => line.contains(text))
-}
 
 test "the tallest walker fits on the smallest screen" {
   var player = Player.new(1)
-  expect row_with(player.look(), "▄███▄") == 9
+  expect player.place_of("▄███▄")?.0 == 10
   player.press(" {right}")
   player.wait(4)
-  expect row_with(player.look(), "▄███▄") == 1
+  expect player.place_of("▄███▄")?.0 == 2
 }
 
 test "the bus shelter scrolls into view" {
@@ -31,7 +28,7 @@ test "an obstacle is as many columns from the walker as it is steps away" {
   player.press(" ")
   player.wait(each(0, 30))
   shelter = player.game.walk.street.obstacle_on(1) else panic("the lot is empty")
-  screen = Screen.new(player.look())
+  screen = player.screen()
   roof = screen.street_line(6).char_list().find('▟') else panic("there's no roof")
   mouth = screen.street_line(3).char_list().find('‿') else panic("there's no face")
   expect roof - mouth == shelter.start - player.game.walk.distance
@@ -125,13 +122,38 @@ test "a card explains the game, and another shows a pause" {
   expect player.sees("SIT. STAY.")
 }
 
+test "the title card explains the game, with Backspace and treats, and all of it fits in 80 by 24" {
+  var player = Player.new(7)
+  for line in [
+    "THE VERY TALL DOG WALKER",
+    "Stride over what stands in your way, and duck what hangs.",
+    "Each crossing uses up slack, and the tightest leash limits",
+    "your height. Run out of slack and it all ends in a knot.",
+    "A S D F pass a leash over the next, which undoes a \u{2572}",
+    "Z X C V pass it under the next one, which undoes a \u{2571}",
+    "Start with the crossings nearest your hand.",
+    "Backspace takes back your last pass.",
+    "Catch treats from balloons with your coat, face or hat.",
+    "T gives one: the dogs heel for 18 steps, undoing crossings.",
+    "Space: walkies!    Q: quit",
+  ] {
+    expect player.sees(line)
+  }
+}
+
+test "the bottom bar names the keys" {
+  var player = Player.new(7)
+  expect player.screen().line(23)
+    == " ↑↓ height  → tallest  ← lowest  ASDF over \u{2572}  ZXCV under \u{2571}  T treat  Space pause"
+}
+
 test "the card and the bottom bar name the stroke that each row of keys undoes" {
   (on_card, on_bar, twist) = each(("A S D F", "ASDF over", "z"), ("Z X C V", "ZXCV under", "a"))
   var player = Player.new(1)
   title = player.look().text()
   player.press(" {twist}")
-  [seen] = Screen.new(player.look()).crossings() else panic("there's one crossing")
-  stroke = if seen.crossing.way is :over { '\u{2572}' } else { '\u{2571}' }
+  [seen] = player.crossings() else panic("there's one crossing")
+  stroke = if seen.way is :over { '\u{2572}' } else { '\u{2571}' }
   expect title.lines().any(line => line.contains(on_card) and line.contains("undoes a {stroke}"))
   expect player.sees("{on_bar} {stroke}")
   player.press(on_card[..1])
@@ -314,9 +336,6 @@ test "a braid of any length is drawn as it is, up to the knot" {
   expect player.game.phase() is :knotted
 }
 
-// On this street, Otis swerves at steps 18, 21 and 24.
-const busy_start = 1
-
 test "a braid is drawn as it is while a new crossing slides along it" {
   var player = Player.new(busy_start, each((80, 24), (130, 30)))
   player.game.walk = perfect_walk(busy_start, 17)
@@ -355,10 +374,10 @@ test "the hints end after three blocks" {
   var player = Player.new(1)
   player.game.walk = perfect_walk(1, 359)
   player.press(" av")
-  expect Screen.new(player.look()).crossings().map(seen => seen.hint) == ['F', 'Z']
+  expect player.screen().crossings().map(seen => seen.hint) == ['F', 'Z']
   player.wait(1)
   expect player.sees("Blocks 3")
-  expect Screen.new(player.look()).crossings().map(seen => seen.hint) == [' ', ' ']
+  expect player.screen().crossings().map(seen => seen.hint) == [' ', ' ']
 }
 
 test "following the hints undoes the longest braid, a crossing at a time" {
@@ -366,7 +385,7 @@ test "following the hints undoes the longest braid, a crossing at a time" {
   for gap in longest_tangle { tighten(edit player.game.walk, gap) }
   player.press(" ")
   for _ in longest_tangle {
-    seen = Screen.new(player.look()).crossings()
+    seen = player.screen().crossings()
     furthest = seen.find_last_where(each => each.hint != ' ') else panic("there's no hint")
     var rest = seen.map(each => each.crossing)
     rest.remove(furthest)
@@ -383,7 +402,7 @@ test "the top bar names the tightest leash, and has a meter of its slack" {
     ("aaaaaa", "Otis  ·········"),
   ] {
     player.press(keys)
-    expect Screen.new(player.look()).line(0).trim_end().ends_with("Tightest leash: {shown}")
+    expect player.screen().line(0).trim_end().ends_with("Tightest leash: {shown}")
   }
 }
 
@@ -391,15 +410,6 @@ test "equaling the best isn't beating it" {
   var player = Player.new(7)
   player.press(" aaaaaaaaa")
   expect player.sees("Your best is 0.") and not player.sees("That's your best yet!")
-}
-
-// The line and the column where this text starts, counting from 1 at the top left.
-fn Player.place_of(edit self, text: Str) -> (Int, Int)? {
-  for index, line in @look().text().lines() {
-    if line.cut_text(text) is (before, some(_)) { return (index + 1, before.char_count() + 1) }
-  }
-
-  none
 }
 
 test "the three notices line up, each on a line of its own" {

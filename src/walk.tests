@@ -1,3 +1,5 @@
+import ./seeds { quiet_start }
+
 fn Walk.take_steps(edit self, count: Int) {
   for _ in 0..count { @step() }
 }
@@ -187,9 +189,6 @@ test "it's the height when step 46 is over that catches" {
   walk.take_steps(50 - start)
   expect walk.treats == treats
 }
-
-// On this street, no dog swerves before the first obstacle.
-const quiet_start = 3
 
 test "a treat undoes the six crossings nearest the dogs, whichever step it's given at" {
   var walk = Walk.new(quiet_start)
