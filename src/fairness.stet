@@ -1,8 +1,8 @@
 // Proves that the game can be played, by playing it. The game itself runs none of this.
-import ./braid { least_slack_of }
+import ./braid
 import ./crossing { Gap, Way }
 import ./dog { Dog }
-import ./street { Kind, Obstacle, lot_length }
+import ./street { Kind, lot_length }
 import ./street_view { advice }
 import ./walk { Height, Walk }
 

@@ -4,6 +4,7 @@ import system { FakeEnv, FakeLog, FakeStdin, FakeStdout }
 import unix { FakeTerminal }
 import extra/tui
 import ./onlooker { Screen }
+import ./player { enter, pause, resume, start }
 
 with Env = FakeEnv.new(),
   Log = FakeLog.new(),
@@ -31,14 +32,14 @@ test "no best walk is printed after leaving from the title" {
 test "a walk of no steps is printed as the best, even on the least or the greatest seed" {
   run_as_written()
   Env.arguments = ["--seed", each("7", "-9223372036854775808", "9223372036854775807")]
-  Stdin.after(1s, " qq")
+  Stdin.after(1s, "{start}qq")
   expect main() == 0 and Stdout.out.ends_with("Best walk: 0 blocks\n")
 }
 
 test "the best walk is printed at the end" {
   run_as_written()
   Env.arguments = ["--seed", "1"]
-  Stdin.after(1s, " ")
+  Stdin.after(1s, start)
   Stdin.after(14s, "qq")
   expect main() == 0 and Stdout.out.ends_with("Best walk: 1 block\n")
 }
@@ -46,16 +47,16 @@ test "the best walk is printed at the end" {
 test "it's the best walk that's printed, and not the last" {
   run_as_written()
   Env.arguments = ["--seed", "1"]
-  Stdin.after(1s, " ")
+  Stdin.after(1s, start)
   Stdin.after(14s, "a".repeat(20))
-  Stdin.after(15s, "\rqq")
+  Stdin.after(15s, "{enter}qq")
   expect main() == 0 and Stdout.out.ends_with("Best walk: 1 block\n")
 }
 
 test "two Qs quit at once, even if the first has to wait to pause" {
   run_as_written()
   Env.arguments = ["--seed", "7"]
-  Stdin.after(1s, "   ")
+  Stdin.after(1s, start + pause + resume)
   Stdin.after(1500ms, "q")
   Stdin.after(1750ms, "q")
   expect main() == 0 and Stdout.out.ends_with("Best walk: 0 blocks\n")
@@ -66,7 +67,7 @@ test "either code for Backspace reaches the game from the terminal" {
   run_as_written()
   key = each("\x7f", "\x08", "")
   Env.arguments = ["--seed", "7"]
-  Stdin.after(1s, " aaaaaaaa{key}a")
+  Stdin.after(1s, "{start}aaaaaaaa{key}a")
   Stdin.after(1500ms, "\x03")
   expect main() == 130 and Stdout.out.contains("KNOT!") == key.is_empty()
 }
@@ -75,7 +76,7 @@ test "the seed chooses the street" {
   run_as_written()
   (seed, starts_with_shelter) = each(("1", false), ("3", true))
   Env.arguments = ["--seed", seed]
-  Stdin.after(1s, " ")
+  Stdin.after(1s, start)
   Stdin.after(1050ms, "\x03")
   _ = main()
   expect Stdout.out.contains("BUS") == starts_with_shelter
@@ -85,7 +86,7 @@ test "in 16 colors the five names differ, and each leash and dog has its name's 
   run_as_written()
   Env.vars["TERM"] = each("xterm", "screen", "linux")
   Env.arguments = ["--seed", "7"]
-  Stdin.after(1s, " asd")
+  Stdin.after(1s, "{start}asd")
   Stdin.after(1050ms, "\x03")
   expect main() == 130
 
@@ -116,7 +117,7 @@ test "Ctrl-C isn't a success" {
 test "Ctrl-Z gives the terminal back, and the walk returns paused" {
   run_as_written()
   Env.arguments = ["--seed", "7"]
-  Stdin.after(1s, "   ")
+  Stdin.after(1s, start + pause + resume)
   Stdin.after(1550ms, "\x1a")
   Stdin.after(20s, "\x03")
   expect main() == 130 and Stdout.out.ends_with("Best walk: 0 blocks\n")
@@ -130,9 +131,9 @@ test "Ctrl-Z gives the terminal back, and the walk returns paused" {
 test "the keys and the clock still work after Ctrl-Z" {
   run_as_written()
   Env.arguments = ["--seed", "1"]
-  Stdin.after(1s, " ")
+  Stdin.after(1s, start)
   Stdin.after(2s, "\x1a")
-  Stdin.after(3s, " ")
+  Stdin.after(3s, resume)
   Stdin.after(15s, "qq")
   expect main() == 0 and Stdout.out.ends_with("Best walk: 1 block\n")
 }

@@ -1,13 +1,13 @@
 // Checks when a walk pauses, through its screen and keys.
 import ./crossing { Crossing }
-import ./onlooker { Screen, SeenTreat }
-import ./player { Input, Player, right, up }
+import ./onlooker { SeenTreat }
+import ./player { Input, Player, enter, escape, pause, resume, right, space, start, up }
 
 test "tapping pause doesn't hold the street still" {
   var player = Player.new(7)
-  player.press(" aaaaaaaa ")
+  player.press("{start}aaaaaaaa{pause}")
   expect player.sees("SIT. STAY.")
-  player.press(" z  ")
+  player.press("{resume}z{pause}{resume}")
   for steps in 0..20 {
     expect player.game.walk.distance == steps
     expect player.sees("Stopping") and not player.sees("SIT. STAY.")
@@ -26,7 +26,7 @@ test "tapping pause doesn't hold the street still" {
 // This player has paused, gone on, and pressed this key five steps later.
 fn stopping(key: Str) -> Player {
   var player = Player.new(7)
-  player.press("   ")
+  player.press(start + pause + resume)
   player.wait(5)
   player.press(key)
   expect player.sees("Stopping") and not player.session.has_quit()
@@ -34,14 +34,14 @@ fn stopping(key: Str) -> Player {
 }
 
 test "legs and leashes still work while the walk is stopping" {
-  var player = stopping(each(" ", "\x1b", "q"))
+  var player = stopping(each(space, escape, "q"))
   player.press("{up}f")
   player.wait(1)
   expect player.sees("Height 2 of 8") and player.sees("Stopping")
 }
 
 test "Q quits at once while the walk is stopping" {
-  var player = stopping(each(" ", "\x1b", "q"))
+  var player = stopping(each(space, escape, "q"))
   player.press("q")
   expect player.session.has_quit()
 }
@@ -50,7 +50,7 @@ test "a knot ends the wait, and the next walk doesn't pause by itself" {
   var player = stopping("q")
   player.press("aaaaaaaaa")
   expect player.sees("WHAT A KNOT!") and not player.sees("Stopping")
-  player.press("\r")
+  player.press(enter)
   player.wait(30)
   expect player.game.walk.distance == 30 and not player.sees("Stopping")
 }
@@ -117,46 +117,56 @@ test "whatever is pressed, a walk pauses just when the rules say" (events: List<
 
 test "each kind of pause is followed by 20 steps, whenever the next is asked for" {
   var player = Player.new(7), model = Model {}
-  pause = each(Input.space, Input.small_window, Input.suspend)
+  first_pause = each(Input.space, Input.small_window, Input.suspend)
   key = each(Input.space, Input.escape, Input.q)
   sooner = each(0, 19, 20, 21)
-  for event in [:space, :steps(3), pause, :enter, :steps(sooner), key, :steps(21), :space, key] {
+  for event in [
+    :space,
+    :steps(3),
+    first_pause,
+    :enter,
+    :steps(sooner),
+    key,
+    :steps(21),
+    :space,
+    key,
+  ] {
     expect play_both(edit player, edit model, event)
   }
 }
 
 test "time away at the title or at a knot doesn't make a walk's first pause wait" {
   var player = Player.new(7)
-  player.press(each("", " aaaaaaaaa", "   aaaaaaaaa"))
+  player.press(each("", "{start}aaaaaaaaa", "{start}{pause}{resume}aaaaaaaaa"))
   player.give(each(Input.small_window, Input.suspend))
-  player.press("\r ")
+  player.press(enter + pause)
   expect player.sees("SIT. STAY.")
 }
 
 test "a small window or Ctrl-Z ends the wait, and going on forgets the key that was pressed" {
-  var player = stopping(" ")
+  var player = stopping(space)
   player.give(each(Input.small_window, Input.suspend))
   expect player.sees("SIT. STAY.") and not player.sees("Stopping")
-  player.press(" ")
+  player.press(resume)
   player.wait(30)
   expect player.game.walk.distance == 35
 }
 
 test "Ctrl-Z pauses at once, and nothing moves until Space or Enter" {
   var player = Player.new(7)
-  player.press("   ")
+  player.press(start + pause + resume)
   player.wait(5)
   player.suspend()
   player.wait(30)
   expect player.sees("SIT. STAY.") and player.game.walk.distance == 5
-  player.press(each(" ", "\r"))
+  player.press(each(space, enter))
   player.wait(1)
   expect player.game.walk.distance == 6
 }
 
 test "the title and the score card are as they were after Ctrl-Z" {
   var player = Player.new(7)
-  player.press(each("", " aaaaaaaaa"))
+  player.press(each("", "{start}aaaaaaaaa"))
   before = player.look().text()
   player.suspend()
   player.wait(3)
@@ -166,9 +176,9 @@ test "the title and the score card are as they were after Ctrl-Z" {
 test "the tree's tag and the treat's number can be read beside the pause card" {
   step = each(10, 20)
   var player = Player.new(7)
-  player.press(" {right}")
+  player.press("{start}{right}")
   player.walk_to(step)
-  player.press(" ")
+  player.press(pause)
   for text in ["SIT. STAY.", "Space: walk on", "Q: quit", "1-3 ↓"] { expect player.sees(text) }
   expect player.screen().treats() == [SeenTreat { number: 6, level: 6, column: 51 - step }]
 }

@@ -114,9 +114,9 @@ pub fn Player.give(edit self, input: Input) {
     :tallest => @press(right)
     :lowest => @press(left)
     :treat => @press("t")
-    :space => @press(" ")
-    :enter => @press("\r")
-    :escape => @press("\x1b")
+    :space => @press(space)
+    :enter => @press(enter)
+    :escape => @press(escape)
     :q => @press("q")
     :knot => @press("a".repeat(20))
     :suspend => @suspend()
@@ -140,3 +140,14 @@ pub const down = "\x1b[B"
 pub const right = "\x1b[C"
 pub const left = "\x1b[D"
 pub const backspace = "\x7f"
+pub const space = " "
+pub const enter = "\r"
+pub const escape = "\x1b"
+
+// Space has three jobs. These names say which one a test means.
+pub const start = space
+pub const pause = space
+pub const resume = space
+
+// The second pause has to wait, so the screen says "Stopping" for the next 20 steps.
+pub const pause_too_soon = pause + resume + pause

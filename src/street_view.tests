@@ -1,7 +1,7 @@
 import extra/tui { Frame }
 import ./fairness { perfect_walk, untangled }
 import ./onlooker { Screen, SeenTreat }
-import ./player { Player, down, right }
+import ./player { Player, down, pause, pause_too_soon, resume, right, start }
 import ./seeds { quiet_start, tree_first }
 import ./street { Street }
 import ./walk { Height }
@@ -36,7 +36,7 @@ test "a bump is announced, and then forgotten" {
 
 test "the bump into the first tree is announced after just the steps from 55 to 82" {
   var player = Player.new(7)
-  player.press(" {right}")
+  player.press("{start}{right}")
   for step in 1..=89 {
     player.walk_to(step)
     expect player.sees("BONK!") == (55 <= step <= 82)
@@ -47,7 +47,7 @@ test "a knot that a swerve ties under a tree or a piano isn't called a bump" {
   (seed, twists, step, kind, score) =
     each((217, 8, 78, Kind.tree, "0 blocks"), (59, 0, 141, Kind.piano, "1 block"))
   var player = Player.new(seed)
-  player.press(" " + "a".repeat(twists))
+  player.press(start + "a".repeat(twists))
   player.walk_to(step)
   expect player.game.walk.street.obstacle_at(step)?.kind == kind
   expect player.sees("WHAT A KNOT!") and player.sees("You covered {score}.")
@@ -56,7 +56,7 @@ test "a knot that a swerve ties under a tree or a piano isn't called a bump" {
 
 test "a bump whose crossings tie the knot is announced with the score" {
   var player = Player.new(7)
-  player.press(" {right}")
+  player.press("{start}{right}")
   player.walk_to(55)
   expect player.sees("BONK! The tree startles the dogs.")
   player.walk_to(102)
@@ -65,7 +65,12 @@ test "a bump whose crossings tie the knot is announced with the score" {
 
 test "the walker's face shows how near the knot is" {
   var player = Player.new(7)
-  for (keys, face) in [(" aaaaa", "(•‿•)"), ("a", "(°o°)"), ("z", "(•‿•)"), ("aaaa", "(x_x)")] {
+  for (keys, face) in [
+    ("{start}aaaaa", "(•‿•)"),
+    ("a", "(°o°)"),
+    ("z", "(•‿•)"),
+    ("aaaa", "(x_x)"),
+  ] {
     player.press(keys)
     expect player.sees(face)
   }
@@ -146,7 +151,7 @@ fn first_obstacle(walk: Walk) -> Obstacle {
 test "a tag doesn't say ok while the legs are set to spring up into the tree" {
   var player = Player.new(tree_first)
   tree = first_obstacle(player.game.walk)
-  player.press(" {right}aaaaaa")
+  player.press("{start}{right}aaaaaa")
   player.wait(4)
   expect player.sees("Height 3 of 3") and player.sees("1-3 ↓")
   expect player.marks() == [9]
@@ -168,7 +173,7 @@ test "a tag doesn't say ok while the legs are set to spring up into the tree" {
 test "obeying the taxi stand's ↓ gets the walker by" {
   var player = Player.new(18)
   player.game.walk = perfect_walk(18, 502)
-  player.press(" aaaaaa{right}")
+  player.press("{start}aaaaaa{right}")
   player.walk_to(503)
   expect player.sees("Height 3 of 3") and player.sees("3-4 ↓")
   player.press(down)
@@ -182,7 +187,7 @@ test "obeying the taxi stand's ↓ gets the walker by" {
 
 test "a tag says untangle even if the height that was asked for would get by" {
   var player = Player.new(tree_first)
-  player.press(" {right}aaaaaa")
+  player.press("{start}{right}aaaaaa")
   while not player.sees("6+") { player.wait(1) }
 
   // The rest of the tag scrolls in.
@@ -193,7 +198,7 @@ test "a tag says untangle even if the height that was asked for would get by" {
 test "the tree's tag, the walker and the leashes are whole until the tree is past" {
   var player = Player.new(tree_first)
   tree = first_obstacle(player.game.walk)
-  player.press(" ")
+  player.press(start)
   while player.game.walk.distance < tree.end() {
     screen = player.screen()
     expect screen.street_line(5).contains(" 1-3 ok ")
@@ -253,7 +258,7 @@ fn take_up(edit walk: Walk, stance: Stance) {
 // treat's number, tag and leash can be read.
 fn expect_readable_steps(edit player: Player, count: Int, prepare: fn(edit Walk, Int)) {
   for step in 0..count {
-    if player.game.phase() is :paused { player.press(" ") }
+    if player.game.phase() is :paused { player.press(resume) }
     prepare(edit player.game.walk, step)
     screen = player.screen()
     expect_treats_readable(screen, player.game.walk)
@@ -274,7 +279,7 @@ test "every tag is whole and true until its obstacle is past, and hides no leash
   player.game.walk = perfect_walk(seed, 40 * lot)
 
   // For the first 20 steps, the screen says "Stopping" too.
-  player.press("    ")
+  player.press(start + pause_too_soon)
   expect_readable_steps(edit player, 45, (edit walk, step) => {
     take_up(edit walk, if step % 10 < 5 { first } else { second })
   })
@@ -300,7 +305,7 @@ test "a pause hides no tag, treat's number, walker or leash, in a window of any 
     player.game.walk.step()
   }
 
-  player.press(" ")
+  player.press(start)
   expect_pause_hides_nothing(edit player)
 }
 
@@ -313,13 +318,13 @@ test "a pause leaves the highest treat and the highest tag in view, with any num
 
   // Either is then near the middle of the street.
   player.game.walk = perfect_walk(1, each(120 * block + 5, 40 * lot - 15))
-  player.press(" ")
+  player.press(start)
   expect_pause_hides_nothing(edit player)
 }
 
 fn expect_pause_hides_nothing(edit player: Player) {
   walking = player.screen()
-  player.press(" ")
+  player.press(pause)
   frame = player.look()
   paused = Screen.new(frame)
   for text in ["SIT. STAY.", "Space: walk on", "Q: quit"] { expect frame.text().contains(text) }
@@ -333,7 +338,7 @@ fn expect_pause_hides_nothing(edit player: Player) {
 test "a tag that has just come into view stays whole when it grows" {
   var player = Player.new(each(0..40))
   kind = first_obstacle(player.game.walk).kind
-  player.press(" ")
+  player.press(start)
   while not player.screen().tags().any(tag => tag.text == true_tag(player.game.walk, kind)) {
     player.wait(1)
   }
@@ -353,7 +358,7 @@ test "a treat's number and every tag can be read, all the way to the leashes" (
   set_time_limit(120s)  // It draws a screen at each step.
   var player = Player.new(seed, if seed % 4 == 0 { (131, 30) } else { (80, 24) })
   player.game.walk = perfect_walk(seed, 120 * block - 30)
-  player.press(" ")
+  player.press(start)
   expect_readable_steps(edit player, 70, (edit walk, step) => {
     take_up(edit walk, if step % 10 < 5 { first } else { second })
   })
@@ -378,7 +383,7 @@ test "a treat hides no tag or leash on its way past, at any height" {
   stance = Stance { asked: each(1..=9), limit: each(5, 9) }
   var player = Player.new(seed)
   player.game.walk = perfect_walk(seed, 268)
-  player.press(" ")
+  player.press(start)
   expect_readable_steps(edit player, 292 - 268, (edit walk, _) => {
     take_up(edit walk, stance)
 

@@ -1,6 +1,6 @@
 // Takes passes back with Backspace, through the screen and the keys.
 import ./crossing { Crossing, Gap }
-import ./player { Input, Player, backspace, right, up }
+import ./player { Input, Player, backspace, enter, pause, resume, right, start, up }
 
 // What A, S, D or F leaves between loose leashes.
 fn rising(gap: Gap) -> Crossing { Crossing { gap, way: :under } }
@@ -17,7 +17,7 @@ fn Player.hand(edit self) -> Text {
 test "either code for Backspace takes back a pass, once" {
   key = each("\x7f", "\x08")
   var player = Player.new(7)
-  player.press(" a")
+  player.press("{start}a")
   expect player.crossings() == [rising(0)]
   expect player.hand() == "[Otis 8], Pip 8, Mabel 9, Ziggy 9, Bean 9"
   player.press(key)
@@ -28,13 +28,13 @@ test "either code for Backspace takes back a pass, once" {
 
 test "H and Delete take nothing back" {
   var player = Player.new(7)
-  player.press(" a")
+  player.press("{start}a")
   player.expect_ignored(each("h", "H", "\x1b[3~"))
 }
 
 test "only the last pass is taken back, until there's another" {
   var player = Player.new(7)
-  player.press(" as{backspace}{backspace}")
+  player.press("{start}as{backspace}{backspace}")
   expect player.crossings() == [rising(0)]
   expect player.hand() == "[Otis 8], Pip 8, Mabel 9, Ziggy 9, Bean 9"
   player.press("z")
@@ -45,7 +45,7 @@ test "only the last pass is taken back, until there's another" {
 
 test "a crossing that the pass undid comes back in its old place" {
   var player = Player.new(7)
-  player.press(" adz")
+  player.press("{start}adz")
   expect player.crossings() == [rising(2)]
   expect player.hand() == "Pip 9, Otis 9, [Ziggy 8], Mabel 8, Bean 9"
   player.press(backspace)
@@ -55,7 +55,7 @@ test "a crossing that the pass undid comes back in its old place" {
 
 test "the legs spring back or are pulled down, as after any pass" {
   var player = Player.new(7)
-  player.press(" {right}")
+  player.press("{start}{right}")
   player.walk_to(5)
   for (keys, step, height) in [
     ("aaa{backspace}", 5, "Height 6 of 7"),
@@ -72,31 +72,31 @@ test "the legs spring back or are pulled down, as after any pass" {
 test "Backspace does nothing on the title or in a pause, and works while the walk is stopping" {
   var player = Player.new(7)
   player.expect_ignored(backspace)
-  player.press(" a {backspace}")
+  player.press("{start}a{pause}{backspace}")
   expect player.sees("SIT. STAY.") and player.crossings() == [rising(0)]
-  player.press("  {backspace}")
+  player.press(resume + pause + backspace)
   expect player.sees("Stopping") and player.crossings() == []
 }
 
 test "the last pass outlasts a small window and Ctrl-Z" {
   var player = Player.new(7)
-  player.press(" a")
+  player.press("{start}a")
   player.give(each(Input.suspend, Input.small_window))
   player.expect_ignored(backspace)
-  player.press(" {backspace}")
+  player.press(resume + backspace)
   expect player.crossings() == []
 }
 
 test "T and the height keys aren't taken back, and the last pass outlasts them" {
   var player = Player.new(7)
-  player.press(" at{up}{up}{backspace}")
+  player.press("{start}at{up}{up}{backspace}")
   expect player.crossings() == [] and player.marks() == [3]
   expect player.sees("Treats 0") and player.sees("Heel! 18")
 }
 
 test "the dogs' crossing isn't a pass, and there's no time limit" {
   var player = Player.new(7)
-  player.press(" ")
+  player.press(start)
   player.walk_to(20)
   player.expect_ignored(backspace)
   by_dogs = player.crossings()
@@ -113,8 +113,8 @@ test "the dogs' crossing isn't a pass, and there's no time limit" {
 
 test "a crossing that the dogs made after the pass stays, and slides on" {
   var player = Player.new(7), careful = Player.new(7)
-  player.press(" {each("asdfzxv".char_list())}")
-  careful.press(" ")
+  player.press("{start}{each("asdfzxv".char_list())}")
+  careful.press(start)
   player.walk_to(19)
   careful.walk_to(19)
   player.press(backspace)
@@ -123,7 +123,7 @@ test "a crossing that the dogs made after the pass stays, and slides on" {
 
 test "a crossing of the dogs' that cancelled the pass's is there once the pass is taken back" {
   var player = Player.new(7)
-  player.press(" c")
+  player.press("{start}c")
   player.walk_to(19)
   expect player.crossings() == []
   player.press(backspace)
@@ -133,10 +133,10 @@ test "a crossing of the dogs' that cancelled the pass's is there once the pass i
 
 test "a knot isn't taken back, and the next walk has no pass to take back" {
   var player = Player.new(7)
-  player.press(" aaaaaaaaa")
+  player.press("{start}aaaaaaaaa")
   player.expect_ignored(backspace)
   expect player.sees("WHAT A KNOT!")
-  player.press("\r")
+  player.press(enter)
   player.expect_ignored(backspace)
   expect player.game.walk.street.seed == 8 and player.crossings() == []
 }

@@ -2,8 +2,8 @@
 import ./crossing { Crossing }
 import ./dog { Dog }
 import ./fairness { perfect_walk, untangled }
-import ./onlooker { Screen, SeenTreat }
-import ./player { Input, Player, right, up }
+import ./onlooker { SeenTreat }
+import ./player { Input, Player, enter, pause, pause_too_soon, resume, right, start, up }
 
 // Whether any of a bone shows on the walker's side of the street.
 fn Player.sees_bone(edit self) -> Bool {
@@ -19,7 +19,7 @@ fn Player.dogs(self) -> List<Dog> { Dog.all.sorted_by(dog => @game.walk.braid.la
 test "the first treat is caught at a height of 3 to 5, and the dogs cross as ever" {
   (ups, is_caught) = each((1, false), (2, true), (4, true), (5, false))
   var player = Player.new(7)
-  player.press(" " + up.repeat(ups))
+  player.press(start + up.repeat(ups))
   for step in 0..=51 {
     player.walk_to(step)
     expect player.sees(if is_caught and step >= 46 { "Treats 2" } else { "Treats 1" })
@@ -51,7 +51,7 @@ fn Player.meet_treat(edit self, block: Size) {
 
 test "a full pouch catches no more" {
   var player = Player.new(7)
-  player.press(" ")
+  player.press(start)
   for block, pouch in ["Treats 2", "Treats 3", "Treats 3"] {
     player.meet_treat(block)
     expect player.sees(pouch)
@@ -72,13 +72,13 @@ test "a full pouch catches no more" {
 test "the pouch is shown with every card, and isn't carried to the next walk" {
   var player = Player.new(7)
   expect player.sees("DOG WALKER") and player.sees("Treats 1")
-  player.press(" ")
+  player.press(start)
   player.meet_treat(0)
-  player.press(" ")
+  player.press(pause)
   expect player.sees("SIT. STAY.") and player.sees("Treats 2")
-  player.press(" " + "a".repeat(20))
+  player.press(resume + "a".repeat(20))
   expect player.sees("WHAT A KNOT!") and player.sees("Treats 2")
-  player.press("\r")
+  player.press(enter)
   expect player.sees("Treats 1")
 }
 
@@ -87,7 +87,7 @@ test "a treat scrolls in on its row, under a balloon, as many columns off as it 
   var player = Player.new(seed, each((80, 24), (131, 30)))
   player.game.walk = perfect_walk(seed, max(120 * block - 34, 0))
   treat = player.game.walk.street.treat_in(block)
-  player.press(" ")
+  player.press(start)
 
   // The walker's face is in column 5, and the leashes end in column 13.
   while treat.distance - player.game.walk.distance > 10 {
@@ -104,7 +104,7 @@ test "a treat scrolls in on its row, under a balloon, as many columns off as it 
 
 test "a treat's number and the bus shelter's tag can both be read as they meet" {
   var player = Player.new(114)
-  player.press(" {right}")
+  player.press("{start}{right}")
   for step in 94..=157 {
     player.walk_to(step)
     screen = player.screen()
@@ -115,7 +115,7 @@ test "a treat's number and the bus shelter's tag can both be read as they meet" 
 
 test "the bus shelter's tag moves up a row just when the treat gets to it" {
   var player = Player.new(114)
-  player.press(" {right}")
+  player.press("{start}{right}")
   for step in 138..=156 {
     player.walk_to(step)
     screen = player.screen()
@@ -126,15 +126,15 @@ test "the bus shelter's tag moves up a row just when the treat gets to it" {
 
 test "a wide window shows the later blocks' treats too" {
   var player = Player.new(7, (300, 24))
-  player.press(" ")
+  player.press(start)
   expect player.screen().treats().map(seen => seen.column) == [51, 171, 291]
 }
 
 test "a catch is announced for 20 steps, beside a bump and Stopping" {
   var player = Player.new(7)
-  player.press(" " + up.repeat(4))
+  player.press(start + up.repeat(4))
   player.walk_to(50)
-  player.press("   ")
+  player.press(pause_too_soon)
   player.walk_to(65)
   expect ["Caught a treat!", "BONK! The tree", "Stopping"].all(text => player.sees(text))
   player.wait(1)
@@ -143,7 +143,7 @@ test "a catch is announced for 20 steps, beside a bump and Stopping" {
 
 test "dogs at heel untwist, and really change lanes" {
   var player = Player.new(7)
-  player.press(" aaaaaa" + each("t", "T"))
+  player.press("{start}aaaaaa" + each("t", "T"))
   expect ["Treats 0", "Heel! 18 ", " Pip   3 ", " Otis  3 "].all(text => player.sees(text))
   player.walk_to(3)
   expect ["Heel! 15 ", " Pip   4 ", " Otis  4 "].all(text => player.sees(text))
@@ -164,7 +164,7 @@ test "dogs at heel untwist, and really change lanes" {
 
 test "one treat undoes six crossings, and the legs spring back up" {
   var player = Player.new(7)
-  player.press(" {right}aaaaaaaat")
+  player.press("{start}{right}aaaaaaaat")
   player.walk_to(5)
   player.expect_ignored("t")
   player.walk_to(18)
@@ -176,7 +176,7 @@ test "one treat undoes six crossings, and the legs spring back up" {
 
 test "I can unpick my end while the dogs unpick theirs" {
   var player = Player.new(7)
-  player.press(" asdt")
+  player.press("{start}asdt")
   player.walk_to(3)
   expect player.game.walk.braid.crossings
     == [Crossing { gap: 2, way: :under }, Crossing { gap: 1, way: :under }]
@@ -191,7 +191,7 @@ test "I can unpick my end while the dogs unpick theirs" {
 
 test "a second T spends nothing, and a bump ends the heel" {
   var player = Player.new(7)
-  player.press(" " + up.repeat(4))
+  player.press(start + up.repeat(4))
   player.walk_to(46)
   player.press("tt")
   expect player.sees("Treats 1") and player.sees("Heel! 18")
@@ -207,35 +207,35 @@ test "a second T spends nothing, and a bump ends the heel" {
 
 test "T does nothing on the title or in a pause, and works while the walk is stopping" {
   var player = Player.new(7)
-  player.press("t  t")
+  player.press("t{start}{pause}t")
   expect player.sees("SIT. STAY.") and player.sees("Treats 1") and not player.sees("Heel!")
-  player.press("  t")
+  player.press("{resume}{pause}t")
   expect player.sees("Stopping") and player.sees("Treats 0") and player.sees("Heel! 18")
 }
 
 test "any pause holds the count of steps at heel" {
   var player = Player.new(7)
-  player.press(" t")
+  player.press("{start}t")
   player.give(each(Input.space, Input.suspend, Input.small_window))
   player.wait(50)
   expect player.sees("SIT. STAY.") and player.sees("Heel! 18")
-  player.press(" ")
+  player.press(resume)
   player.wait(1)
   expect player.sees("Heel! 17")
 }
 
 test "a knot ends the heel, and the next walk starts afresh" {
   var player = Player.new(7)
-  player.press(" taaaaaaaaa")
+  player.press("{start}taaaaaaaaa")
   player.wait(20)
   expect player.sees("WHAT A KNOT!") and not player.sees("Heel!") and player.gaps().size == 9
-  player.press("\r")
+  player.press(enter)
   expect player.game.walk.street.seed == 8 and player.sees("Treats 1") and not player.sees("Heel!")
 }
 
 test "no smell is shown as being chased at heel" {
   var player = Player.new(7)
-  player.press(" ")
+  player.press(start)
   player.walk_to(22)
   for (keys, is_chased) in [("", true), ("t", false)] {
     player.press(keys)

@@ -3,21 +3,21 @@ import ./braid { Braid }
 import ./crossing { Crossing, Gap, Way }
 import ./fairness { perfect_walk }
 import ./onlooker { Screen }
-import ./player { Input, Player, backspace, right, up }
+import ./player { Input, Player, enter, pause, pause_too_soon, resume, right, space, start, up }
 import ./seeds { busy_start }
 import ./walk { Walk }
 
 test "the tallest walker fits on the smallest screen" {
   var player = Player.new(1)
   expect player.place_of("▄███▄")?.0 == 10
-  player.press(" {right}")
+  player.press("{start}{right}")
   player.wait(4)
   expect player.place_of("▄███▄")?.0 == 2
 }
 
 test "the bus shelter scrolls into view" {
   var player = Player.new(1)
-  player.press(" ")
+  player.press(start)
   expect not player.sees("BUS STOP")
   player.wait(60)
   expect player.sees("BUS STOP")
@@ -25,7 +25,7 @@ test "the bus shelter scrolls into view" {
 
 test "an obstacle is as many columns from the walker as it is steps away" {
   var player = Player.new(3)
-  player.press(" ")
+  player.press(start)
   player.wait(each(0, 30))
   shelter = player.game.walk.street.obstacle_on(1) else panic("the lot is empty")
   screen = player.screen()
@@ -37,7 +37,7 @@ test "an obstacle is as many columns from the walker as it is steps away" {
 
 test "a window that's too small pauses the walk" {
   var player = Player.new(1)
-  player.press(" ")
+  player.press(start)
   player.wait(2)
   player.resize(each((79, 24), (80, 23), (1, 1), (0, 0)))
   player.wait(5)
@@ -50,25 +50,25 @@ test "a window that's too small pauses the walk" {
 
 test "keys can't tie a knot in a walk that a small window hides" {
   var player = Player.new(1)
-  player.press(" ")
+  player.press(start)
   player.shrink()
   player.wait(each(0, 1))
-  player.press(each("", " ") + "aaaaaaaaa")
+  player.press(each("", resume) + "aaaaaaaaa")
   expect player.game.walk.braid.crossings == [] and player.game.phase() is :paused
 }
 
 test "a knot's score is still there when the window is large again" {
   var player = Player.new(1)
-  player.press(" aaaaaaaaa")
+  player.press("{start}aaaaaaaaa")
   player.shrink()
-  player.press(each(" ", "\r"))
+  player.press(each(space, enter))
   player.restore()
   expect player.sees("You covered 0 blocks.")
 }
 
 test "Q quits from a small window, as it says" {
   var player = Player.new(1)
-  player.press(" ")
+  player.press(start)
   player.shrink()
   expect player.sees("press Q to quit")
   player.press(each("q", "Q"))
@@ -86,11 +86,11 @@ test "whatever happens while a small window hides the game, it comes back as it 
   set_time_limit(120s)  // It draws a screen after each input.
 
   // It's hidden at the title, on the way, in a pause or at a knot.
-  opening = each("", " as{right}", " as ", " aaaaaaaaa")
+  opening = each("", "{start}as{right}", "{start}as{pause}", "{start}aaaaaaaaa")
   var player = Player.new(1), undisturbed = Player.new(1)
   player.press(opening)
   undisturbed.press(opening)
-  if undisturbed.game.phase() is :walking { undisturbed.press(" ") }
+  if undisturbed.game.phase() is :walking { undisturbed.press(pause) }
 
   player.resize(each((columns % 80, Int(rows)), (Int(columns), rows % 24)))
   for input in hidden { player.give(input) }
@@ -104,7 +104,7 @@ test "a step takes 100 ms at first, and 30 ms from block 40" {
     each((0, 100ms), (1, 97ms), (15, 55ms), (16, 54ms), (39, 31ms), (40, 30ms), (60, 30ms))
   var player = Player.new(1)
   player.game.walk = perfect_walk(1, 120 * block)
-  player.press(" ")
+  player.press(start)
   for steps in 0..3 {
     player.let_pass(step_time - 1ms)
     expect player.game.walk.distance == 120 * block + steps
@@ -116,9 +116,9 @@ test "a step takes 100 ms at first, and 30 ms from block 40" {
 test "a card explains the game, and another shows a pause" {
   var player = Player.new(1)
   expect player.sees("THE VERY TALL DOG WALKER")
-  player.press(" ")
+  player.press(start)
   expect not player.sees("THE VERY TALL DOG WALKER")
-  player.press(" ")
+  player.press(pause)
   expect player.sees("SIT. STAY.")
 }
 
@@ -151,7 +151,7 @@ test "the card and the bottom bar name the stroke that each row of keys undoes" 
   (on_card, on_bar, twist) = each(("A S D F", "ASDF over", "z"), ("Z X C V", "ZXCV under", "a"))
   var player = Player.new(1)
   title = player.look().text()
-  player.press(" {twist}")
+  player.press("{start}{twist}")
   [seen] = player.crossings() else panic("there's one crossing")
   stroke = if seen.way is :over { '\u{2572}' } else { '\u{2571}' }
   expect title.lines().any(line => line.contains(on_card) and line.contains("undoes a {stroke}"))
@@ -162,14 +162,14 @@ test "the card and the bottom bar name the stroke that each row of keys undoes" 
 
 test "a knot shows the whole blocks covered, and the best outlasts a worse walk" {
   var player = Player.new(1)
-  player.press(" ")
+  player.press(start)
   player.wait(119)
   expect player.sees("Blocks 0")
   player.wait(1)
   player.press("a".repeat(20))
   player.wait(5)
   expect player.sees("You covered 1 block.") and player.sees("That's your best yet!")
-  player.press("\rfffffffff")
+  player.press("{enter}fffffffff")
   expect player.sees("Bean's leash ran out") and player.sees("You covered 0 blocks.")
   expect player.sees("Your best is 1.")
   expect_true_picture(player.look(), player.game)
@@ -178,7 +178,7 @@ test "a knot shows the whole blocks covered, and the best outlasts a worse walk"
 test "the score card stays just as it is, whatever is pressed but Enter" (inputs: List<KeyOrWait>) {
   set_time_limit(120s)  // It draws a screen after each input.
   var player = Player.new(1)
-  player.press(" aaaaaaaaa")
+  player.press("{start}aaaaaaaaa")
   card = player.look().text()
   for input in inputs {
     player.give(input)
@@ -296,7 +296,7 @@ test "the leash with the least slack is highlighted on every screen" (
   set_time_limit(120s)  // It draws a whole screen after each action.
   var player = Player.new(seed)
   expect_true_picture(player.look(), player.game)
-  player.press(" ")
+  player.press(start)
   for action in actions {
     player.give(action)
     expect_true_picture(player.look(), player.game)
@@ -305,7 +305,7 @@ test "the leash with the least slack is highlighted on every screen" (
 
 test "only the tightest leash has a band along its lane as the first crosswalk goes by" {
   var player = Player.new(7)
-  player.press(" ")
+  player.press(start)
   for _ in 0..120 {
     expect_true_picture(player.look(), player.game)
     player.wait(1)
@@ -326,7 +326,7 @@ fn tighten(edit walk: Walk, gap: Gap) {
 
 test "a braid of any length is drawn as it is, up to the knot" {
   var player = Player.new(1, each((80, 24), (81, 25), (130, 30)))
-  player.press(" ")
+  player.press(start)
   for index, gap in longest_tangle + [0] {
     tighten(edit player.game.walk, gap)
     expect player.game.walk.braid.crossings.size == index + 1
@@ -340,7 +340,7 @@ test "a braid is drawn as it is while a new crossing slides along it" {
   var player = Player.new(busy_start, each((80, 24), (130, 30)))
   player.game.walk = perfect_walk(busy_start, 17)
   for gap in longest_tangle[..each(0, 4, 9, 14)] { tighten(edit player.game.walk, gap) }
-  player.press(" {right}")
+  player.press("{start}{right}")
 
   var last_columns = List<Int>()
   for step in 18..=24 {
@@ -361,7 +361,7 @@ test "a crossing that the dogs add to the longest braids is drawn too" {
   player.game.walk = perfect_walk(busy_start, 17)
   count = each(17..=20)
   for gap in longest_tangle[..count] { tighten(edit player.game.walk, gap) }
-  player.press(" ")
+  player.press(start)
   for _ in 0..2 {
     player.wait(1)
     expect_true_picture(player.look(), player.game)
@@ -373,7 +373,7 @@ test "a crossing that the dogs add to the longest braids is drawn too" {
 test "the hints end after three blocks" {
   var player = Player.new(1)
   player.game.walk = perfect_walk(1, 359)
-  player.press(" av")
+  player.press("{start}av")
   expect player.screen().crossings().map(seen => seen.hint) == ['F', 'Z']
   player.wait(1)
   expect player.sees("Blocks 3")
@@ -383,7 +383,7 @@ test "the hints end after three blocks" {
 test "following the hints undoes the longest braid, a crossing at a time" {
   var player = Player.new(1)
   for gap in longest_tangle { tighten(edit player.game.walk, gap) }
-  player.press(" ")
+  player.press(start)
   for _ in longest_tangle {
     seen = player.screen().crossings()
     furthest = seen.find_last_where(each => each.hint != ' ') else panic("there's no hint")
@@ -397,7 +397,7 @@ test "following the hints undoes the longest braid, a crossing at a time" {
 test "the top bar names the tightest leash, and has a meter of its slack" {
   var player = Player.new(7)
   for (keys, shown) in [
-    (" ", "Pip   ■■■■■■■■■"),
+    (start, "Pip   ■■■■■■■■■"),
     ("aaa", "Otis  ■■■■■■···"),
     ("aaaaaa", "Otis  ·········"),
   ] {
@@ -408,15 +408,15 @@ test "the top bar names the tightest leash, and has a meter of its slack" {
 
 test "equaling the best isn't beating it" {
   var player = Player.new(7)
-  player.press(" aaaaaaaaa")
+  player.press("{start}aaaaaaaaa")
   expect player.sees("Your best is 0.") and not player.sees("That's your best yet!")
 }
 
 test "the three notices line up, each on a line of its own" {
   var player = Player.new(7)
-  player.press(" " + up.repeat(4))
+  player.press(start + up.repeat(4))
   player.walk_to(50)
-  player.press("   ")
+  player.press(pause_too_soon)
   player.walk_to(60)
   expect player.place_of("BONK!") == (2, 18)
   expect player.place_of("Stopping") == (3, 18)
@@ -426,6 +426,6 @@ test "the three notices line up, each on a line of its own" {
 test "the pause card is in the middle of the street, or as near as the ruler's rows allow" {
   (rows, line) = each((24, 2), (30, 8), (50, 20))
   var player = Player.new(7, (80, rows))
-  player.press("  ")
+  player.press(start + pause)
   expect player.place_of("SIT. STAY.")?.0 == line
 }
