@@ -1,9 +1,9 @@
 // Proves that the game can be played, by playing it. The game itself runs none of this.
+import ./advice { advice_for }
 import ./braid
 import ./crossing { Gap, Way }
 import ./dog { Dog }
 import ./street { Kind, lot_length }
-import ./street_view { advice }
 import ./walk { Height, Walk }
 
 // Any tangle short of a knot comes undone with one key for each crossing, and no dog moves.
@@ -99,12 +99,12 @@ pub type Move = pass(Gap, Way) | take_back_pass | give_treat | step
 // Once a tag says ok, no run of these moves takes the walker to a height that bumps its obstacle,
 // unless new crossings pull the limit below what it needs.
 pub fn stays_clear(take walk: Walk, kind: Kind, moves: [Move]) -> Bool {
-  require advice(walk, kind) is :stay
+  require advice_for(walk, kind) is :stay
 
   claim result
 
   for move in moves {
-    invariant advice(walk, kind) is :stay
+    invariant advice_for(walk, kind) is :stay
 
     match move {
       :pass(gap, way) => walk.pass(gap, way)
@@ -123,14 +123,14 @@ pub fn stays_clear(take walk: Walk, kind: Kind, moves: [Move]) -> Bool {
 // If the height that was asked for doesn't get by, one press of the tag's arrow asks for one that's
 // nearer, and never skips past those that do.
 pub fn arrow_obeyed(misjudged: Walk, kind: Kind) -> Walk {
-  require not kind.lets_by(misjudged.wanted_height) and not advice(misjudged, kind) is :untangle
+  require not kind.lets_by(misjudged.wanted_height) and not advice_for(misjudged, kind) is :untangle
 
   spec asked = misjudged.wanted_height
   claim if asked > kind.highest { kind.lowest <= result.wanted_height < asked }
   claim if asked < kind.lowest { asked < result.wanted_height <= kind.highest }
 
   var walk = copy misjudged
-  match advice(walk, kind) {
+  match advice_for(walk, kind) {
     :rise => walk.reach_higher()
     :duck => walk.reach_lower()
     :stay | :untangle => {}

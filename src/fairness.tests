@@ -28,8 +28,8 @@ test "a tag's first arrow leads to a height that gets by, under any limit that a
   var walk = Walk.new(1)
   for _ in each(kind.lowest..=9)..9 { walk.pass(0, :over) }
   walk.reach_for(each(1, 9))
-  arrow = advice(walk, kind)
-  while advice(walk, kind) == arrow and not kind.lets_by(walk.wanted_height) {
+  arrow = advice_for(walk, kind)
+  while advice_for(walk, kind) == arrow and not kind.lets_by(walk.wanted_height) {
     walk = arrow_obeyed(walk, kind)
   }
 

@@ -33,6 +33,9 @@ claim every kind: Kind { 1 <= kind.lowest <= kind.highest <= full_slack }
 
 pub fn Kind.lets_by(self, height: Int) -> Bool { @lowest <= height <= @highest }
 
+// Whether there's a part to duck under. Nothing else keeps the tallest walker from getting by.
+pub fn Kind.hangs_overhead(self) -> Bool { @highest < full_slack }
+
 pub data Obstacle { kind: Kind, start: Int }
 
 pub fn Obstacle.end(self) -> Int { @start + @kind.width }

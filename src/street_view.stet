@@ -1,6 +1,7 @@
 // Draws the street from the side: the skyline, the obstacles, the treats and the walker. Levels are
 // rows counted up from the ground, where the walker's shoes are on level 1.
 import random
+import ./advice { Advice, advice_for }
 import ./braid { full_slack }
 import ./canvas { Canvas, Color, Ink }
 import ./crossing { lane_count }
@@ -109,24 +110,12 @@ fn draw_ruler(edit canvas: Canvas, walk: Walk) {
   canvas.put(1, row_of(canvas, walk.wanted_height), '◄', Ink { color: 231, bold: true })
 }
 
-// What the player has to do to get by an obstacle.
-pub table Advice | mark: Str   | color: Color {
-  stay           | "ok"        | 120
-  rise           | "↑"         | 227
-  duck           | "↓"         | 227
-  untangle       | "untangle!" | 203
-}
-
-pub fn advice(walk: Walk, kind: Kind) -> Advice {
-  if walk.greatest_height() < kind.lowest { return :untangle }
-
-  // The legs head for the height that was asked for as soon as there's slack, so that comes first.
-  for height in [Int(walk.wanted_height), walk.height] {
-    if height < kind.lowest { return :rise }
-    if height > kind.highest { return :duck }
-  }
-
-  :stay
+// How a tag shows each advice.
+table mark_and_color(needed: Advice) -> (Str, Color) {
+  :stay     => ("ok", 120)
+  :rise     => ("↑", 227)
+  :duck     => ("↓", 227)
+  :untangle => ("untangle!", 203)
 }
 
 // A tag stays until its obstacle is past. The tags line up beside the leashes, nearest first, so
@@ -144,14 +133,9 @@ fn draw_tags(edit canvas: Canvas, walk: Walk, obstacles: [Obstacle]) {
 // not to the left of `free_column`. Returns the column after it.
 fn draw_tag(edit canvas: Canvas, walk: Walk, obstacle: Obstacle, free_column: Int) -> Int {
   kind = obstacle.kind
-  heights = if kind.highest == full_slack {
-    "{kind.lowest}+"
-  } else {
-    "{kind.lowest}-{kind.highest}"
-  }
-
-  needed = advice(walk, kind)
-  text = " {heights} {needed.mark} "
+  heights = if kind.hangs_overhead() { "{kind.lowest}-{kind.highest}" } else { "{kind.lowest}+" }
+  (mark, color) = mark_and_color(advice_for(walk, kind))
+  text = " {heights} {mark} "
   width = text.char_count()
   middle = left_column(walk, obstacle) + kind.width / 2
   var left = max(middle - width / 2, free_column)
@@ -166,7 +150,7 @@ fn draw_tag(edit canvas: Canvas, walk: Walk, obstacle: Obstacle, free_column: In
   })
 
   if is_taken { level += 1 }
-  ink = Ink { color: 16, background: needed.color, bold: true }
+  ink = Ink { color: 16, background: color, bold: true }
   canvas.write(left, row_of(canvas, level), text, ink)
   left + width
 }
@@ -175,7 +159,7 @@ fn tag_level(kind: Kind) -> Int {
   // A tag that moves up is still on the ruler's rows, which the pause card and the notices avoid.
   claim 1 <= result < full_slack
 
-  if kind.highest == full_slack { kind.lowest + 1 } else { kind.highest + body_rows - 1 }
+  if kind.hangs_overhead() { kind.highest + body_rows - 1 } else { kind.lowest + 1 }
 }
 
 fn draw_bump(edit canvas: Canvas, walk: Walk) {

@@ -17,7 +17,7 @@ test "a tag says what to do about an obstacle" {
   expect shows(walk, " 6+ ↑")
   walk.reach_for(6)
   for _ in 0..3 { walk.step() }
-  expect shows(walk, " 6+ ok") and advice(walk, :tree) == :duck
+  expect shows(walk, " 6+ ok") and advice_for(walk, :tree) == :duck
   for _ in 0..4 { walk.pass(0, :over) }
   expect shows(walk, " 6+ untangle!")
 }
