@@ -5,13 +5,7 @@ import ./canvas { Canvas, Color, Ink }
 import ./crossing { Gap, Lane, Way, lane_count }
 import ./dog { Dog }
 import ./keys { pass_key }
-
-// Each lane has a row, with another above it for the dog's head and for crossings.
-pub const rows = 2 * lane_count
-
-// The first handle hangs here, and the others to its left, so that none crosses on its way down.
-const first_handle_column = 13
-const first_crossing_column = first_handle_column + 3
+import ./layout { first_crossing_column, handle_column }
 
 const highlight: Color = 240
 
@@ -31,8 +25,6 @@ pub table color_of(dog: Dog) -> Color {
 pub fn lane_row(lane: Lane) -> Int { 2 * lane + 1 }
 
 fn gap_row(gap: Gap) -> Int { lane_row(gap) + 1 }
-
-pub fn handle_column(handle: Handle) -> Int { first_handle_column - handle }
 
 // How a leash is drawn. The tightest is heavier too, so that it stands out without color.
 pub data Look { ink: Ink, level: Char, upright: Char, corner: Char }

@@ -3,7 +3,8 @@ import extra/tui { Frame }
 import ./crossing { Crossing }
 
 fn drawn(crossings: [Crossing], end: Int) -> Frame {
-  var braid = Braid.new(), canvas = Canvas.new(end, rows, 0), frame = Frame.new((end, rows))
+  var braid = Braid.new(), canvas = Canvas.new(end, layout.sidewalk_rows, 0)
+  var frame = Frame.new((end, layout.sidewalk_rows))
   for each in crossings { braid.cross_dogs(each) }
   columns = crossing_columns(braid.crossings.size, end)
   draw_labels(edit canvas, braid)

@@ -3,6 +3,7 @@ import ./braid { Handle }
 import ./canvas { Canvas, Color, Ink }
 import ./crossing { lane_count }
 import ./dog { Dog }
+import ./layout { first_open_column, notice_column, sidewalk_rows }
 import ./leash_view { color_of, lane_row }
 import ./street { block_length }
 import ./walk { Walk }
@@ -42,7 +43,7 @@ table sprite(dog: Dog) -> [Str; 3] {
 fn dog_column(columns: Size) -> Int { 19 + columns / 2 }
 
 pub fn paint(walk: Walk, columns: Size) -> Canvas {
-  var canvas = Canvas.new(columns, leash_view.rows, paving)
+  var canvas = Canvas.new(columns, sidewalk_rows, paving)
   draw_paving(edit canvas, walk)
   draw_pouch(edit canvas, walk)
   draw_smells(edit canvas, walk)
@@ -55,7 +56,7 @@ pub fn paint(walk: Walk, columns: Size) -> Canvas {
 }
 
 fn draw_paving(edit canvas: Canvas, walk: Walk) {
-  for column in leash_view.handle_column(0) + 1..canvas.columns {
+  for column in first_open_column..canvas.columns {
     along = (walk.distance + column) % block_length
     into_crosswalk = along - (block_length - crosswalk_length)
     if into_crosswalk >= 0 and into_crosswalk % (stripe_width + 1) < stripe_width {
@@ -70,7 +71,7 @@ fn draw_paving(edit canvas: Canvas, walk: Walk) {
 
 // This goes on the curb between the leashes and the dogs, where no card or obstacle can cover it.
 fn draw_pouch(edit canvas: Canvas, walk: Walk) {
-  column = leash_view.handle_column(0) + 3
+  column = notice_column
   pouch = " Treats {walk.treats} "
   ink = Ink { color: 231, background: 232, bold: true }
   canvas.write(column, 0, pouch, ink)

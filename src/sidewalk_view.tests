@@ -3,7 +3,7 @@ import ./fairness { perfect_walk }
 import ./onlooker { Screen }
 
 fn lines_of(walk: Walk) -> List<Text> {
-  var frame = Frame.new((80, leash_view.rows))
+  var frame = Frame.new((80, sidewalk_rows))
   paint(walk, 80).show(edit frame, 0)
   frame.text().lines().map(line => Text(line))
 }
@@ -28,7 +28,7 @@ test "a dog's next smell is shown in its lane" (seed: Int) {
 }
 
 test "a smell has the color of the dog that wants it" {
-  var frame = Frame.new((300, leash_view.rows))
+  var frame = Frame.new((300, sidewalk_rows))
   paint(Walk.new(each(0..5)), 300).show(edit frame, 0)
   runs = frame.runs().flat_map(row => row)
 
@@ -50,7 +50,7 @@ test "a smell has the color of the dog that wants it" {
 }
 
 test "the paving's marks lie across the lanes, and none is a gray like the highlight" {
-  var canvas = Canvas.new(200, leash_view.rows, paving), frame = Frame.new((200, leash_view.rows))
+  var canvas = Canvas.new(200, sidewalk_rows, paving), frame = Frame.new((200, sidewalk_rows))
   draw_paving(edit canvas, perfect_walk(1, each(0..120)))
   canvas.show(edit frame, 0)
   rows = Screen.new(frame).rows.map(row => row.map(cell => cell.style.background))

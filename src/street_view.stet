@@ -1,11 +1,11 @@
-// Draws the street from the side: the skyline, the obstacles, the treats and the walker. Levels are
-// rows counted up from the ground, where the walker's shoes are on level 1.
+// Draws the street from the side: the skyline, the obstacles, the treats and the walker.
 import random
 import ./advice { Advice, advice_for }
-import ./braid { full_slack }
 import ./canvas { Canvas, Color, Ink }
 import ./crossing { lane_count }
-import ./leash_view { color_of, falling, handle_column, look_of, rising }
+import ./layout { first_tag_column, handle_column, row_of, ruler_levels, walker_column }
+import ./leash_view { color_of, falling, look_of, rising }
+import ./notice_view
 import ./obstacle_art { Picture }
 import ./street { Kind, Obstacle, Treat, block_length, lot_length }
 import ./walk { Walk, body_rows }
@@ -13,18 +13,11 @@ import ./walk { Walk, body_rows }
 const sky: Color = 17
 const building_width = 14
 
-const balloon: Color = 201
+pub const balloon: Color = 201
 const biscuit: Color = 230
-
-// A catch is announced for this many steps.
-const catch_notice_steps = 20
-
-const walker_column = 5
 
 const shortest_tag = " 2+ ↑ ".char_count()
 const bone_width = "●═6═●".char_count()
-
-fn row_of(canvas: Canvas, level: Int) -> Int { canvas.rows - level }
 
 pub fn paint(walk: Walk, columns: Size, rows: Size) -> Canvas {
   var canvas = Canvas.new(columns, rows, sky)
@@ -44,9 +37,9 @@ pub fn paint(walk: Walk, columns: Size, rows: Size) -> Canvas {
   for treat in treats_in_view(walk, columns) { draw_treat(edit canvas, walk, treat) }
   draw_hanging_leashes(edit canvas, walk)
   draw_ruler(edit canvas, walk)
-  draw_bump(edit canvas, walk)
+  notice_view.draw_bump(edit canvas, walk)
   if not walk.is_knotted() {
-    draw_catch(edit canvas, walk)
+    notice_view.draw_catch(edit canvas, walk)
     draw_tags(edit canvas, walk, obstacles)
   }
 
@@ -97,7 +90,7 @@ fn draw_limit(edit canvas: Canvas, walk: Walk) {
 
 // The mark beside the ruler is at the height that was asked for, even above the limit.
 fn draw_ruler(edit canvas: Canvas, walk: Walk) {
-  for level in 1..=full_slack {
+  for level in 1..=ruler_levels {
     ink = if level == walk.height { Ink { color: 231, bold: true } } else { Ink { color: 244 } }
     canvas.write(
       0,
@@ -121,7 +114,7 @@ table mark_and_color(needed: Advice) -> (Str, Color) {
 // A tag stays until its obstacle is past. The tags line up beside the leashes, nearest first, so
 // that none covers another.
 fn draw_tags(edit canvas: Canvas, walk: Walk, obstacles: [Obstacle]) {
-  var free_column = handle_column(0) + 2
+  var free_column = first_tag_column
   for obstacle in obstacles {
     if walk.distance < obstacle.end() {
       free_column = draw_tag(edit canvas, walk, obstacle, free_column) + 1
@@ -157,16 +150,9 @@ fn draw_tag(edit canvas: Canvas, walk: Walk, obstacle: Obstacle, free_column: In
 
 fn tag_level(kind: Kind) -> Int {
   // A tag that moves up is still on the ruler's rows, which the pause card and the notices avoid.
-  claim 1 <= result < full_slack
+  claim 1 <= result < ruler_levels
 
   if kind.hangs_overhead() { kind.highest + body_rows - 1 } else { kind.lowest + 1 }
-}
-
-fn draw_bump(edit canvas: Canvas, walk: Walk) {
-  obstacle = walk.bumped else return
-  if walk.distance >= obstacle.end() + street.clear_length { return }
-  text = " BONK! The {obstacle.kind.title} startles the dogs. "
-  canvas.write(handle_column(0) + 3, 0, text, Ink { color: 231, background: 160, bold: true })
 }
 
 fn treats_in_view(walk: Walk, columns: Size) -> List<Treat> {
@@ -193,14 +179,6 @@ fn draw_treat(edit canvas: Canvas, walk: Walk, treat: Treat) {
   }
 
   canvas.write(left, row, "●═{treat.level}═●", Ink { color: biscuit, bold: true })
-}
-
-// This goes above the ruler's rows, so it hides no tag, and below a bump and "Stopping".
-fn draw_catch(edit canvas: Canvas, walk: Walk) {
-  treat = walk.caught else return
-  if walk.distance >= treat.distance + catch_notice_steps { return }
-  ink = Ink { color: 231, background: balloon, bold: true }
-  canvas.write(handle_column(0) + 3, row_of(canvas, full_slack + 1), " Caught a treat! ", ink)
 }
 
 fn left_column(walk: Walk, obstacle: Obstacle) -> Int {

@@ -2,14 +2,15 @@
 import ./braid { full_slack }
 import ./canvas { Canvas, Color, Ink }
 import ./game { Game }
-import ./leash_view { color_of, falling, handle_column, rising }
+import ./layout { card_margin }
+import ./leash_view { color_of, falling, rising }
 import ./walk { heel_length }
 
 const bar: Color = 232
-const card: Color = 237
+pub const card: Color = 237
 const plain = Ink { color: 252 }
 const strong = Ink { color: 231, bold: true }
-const heading = Ink { color: 221, bold: true }
+pub const heading = Ink { color: 221, bold: true }
 
 pub fn score_bar(game: Game, columns: Size) -> Canvas {
   var canvas = Canvas.new(columns, 1, bar)
@@ -70,28 +71,21 @@ fn card_lines(game: Game) -> List<Text> {
   }
 }
 
-// A card goes on the street, clear of the walker, so that it never hides a leash.
 pub fn draw_card(edit street: Canvas, game: Game) {
   lines = card_lines(game)
   widest = lines.map(line => line.char_count()).max() else return
-  middle = (handle_column(0) + 1 + street.columns) / 2
-  var top = (street.rows - lines.size) / 2
+  middle = layout.card_middle_column(street)
+  top = if game.phase() is :paused {
+    layout.pause_card_row(street, lines.size)
+  } else {
+    layout.centered_card_row(street, lines.size)
+  }
 
-  // The tags and the treats' numbers are all on the ruler's rows, so a pause's card ends above
-  // those.
-  if game.phase() is :paused { top = min(top, street.rows - full_slack - lines.size - 1) }
-  street.fill(middle - widest / 2 - 2, top - 1, widest + 4, lines.size + 2, card)
+  height = lines.size + 2 * card_margin
+  street.fill(middle - widest / 2 - 2, top - card_margin, widest + 4, height, card)
   for index, line in lines {
     ink = if index == 0 { heading } else if index == lines.size - 1 { strong } else { plain }
 
     street.write(middle - line.char_count() / 2, top + index, line, ink)
   }
-}
-
-// The walk is still going, so this stays above the tags, and leaves the top row for a bump.
-pub fn draw_stopping(edit street: Canvas) {
-  street.write(handle_column(0) + 3, 1, " Stopping    Q: quit ", Ink {
-    ..heading,
-    background: card,
-  })
 }

@@ -3,15 +3,12 @@ import extra/term_ui as ui
 import extra/tui { Frame }
 import ./controls
 import ./game { Game }
-import ./leash_view
+import ./layout { min_columns, min_rows }
+import ./notice_view
 import ./sidewalk_view
 import ./street_view
 import ./text_view
 import ./walk { Walk }
-
-// There's room for the tallest walker and the longest braid.
-const min_columns = 80
-const min_rows = 24
 
 // This runs again after every key or timer, so the walk changes only inside a handler.
 pub fn show(edit game: Game) {
@@ -108,12 +105,11 @@ fn ask_for_room(edit game: Game) {
   )
 }
 
-// The street takes whatever rows the sidewalk and the two bars leave.
 fn draw(edit frame: Frame, game: Game) {
-  street_rows = frame.rows - leash_view.rows - 2
+  street_rows = layout.street_rows(frame.rows)
   var street = street_view.paint(game.walk, frame.columns, street_rows)
   text_view.draw_card(edit street, game)
-  if game.is_stopping() { text_view.draw_stopping(edit street) }
+  if game.is_stopping() { notice_view.draw_stopping(edit street) }
 
   text_view.score_bar(game, frame.columns).show(edit frame, 0)
   street.show(edit frame, 1)
