@@ -6,7 +6,7 @@ fn drawn(crossings: [Crossing], end: Int) -> Frame {
   var braid = Braid.new(), canvas = Canvas.new(end, layout.sidewalk_rows, 0)
   var frame = Frame.new((end, layout.sidewalk_rows))
   for each in crossings { braid.cross_dogs(each) }
-  columns = crossing_columns(braid.crossings.size, end)
+  columns = resting_columns(braid.crossings.size, end)
   draw_labels(edit canvas, braid)
   for handle in 0..lane_count { draw_leash(edit canvas, braid, handle, columns, end) }
   draw_hints(edit canvas, braid, columns)

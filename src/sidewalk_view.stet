@@ -5,6 +5,7 @@ import ./crossing { lane_count }
 import ./dog { Dog }
 import ./layout { first_open_column, notice_column, sidewalk_rows }
 import ./leash_view { color_of, lane_row }
+import ./palette { bold_white }
 import ./street { block_length }
 import ./walk { Walk }
 
@@ -73,7 +74,7 @@ fn draw_paving(edit canvas: Canvas, walk: Walk) {
 fn draw_pouch(edit canvas: Canvas, walk: Walk) {
   column = notice_column
   pouch = " Treats {walk.treats} "
-  ink = Ink { color: 231, background: 232, bold: true }
+  ink = Ink { ..bold_white, background: 232 }
   canvas.write(column, 0, pouch, ink)
   if walk.is_at_heel() {
     canvas.write(column + pouch.size, 0, " Heel! {walk.heel_steps} ", Ink { ..ink, background: 28 })
@@ -82,7 +83,7 @@ fn draw_pouch(edit canvas: Canvas, walk: Walk) {
 
 // A new crossing starts at the dogs, and slides up the leashes to its place.
 fn crossing_columns(walk: Walk, dogs: Int) -> List<Int> {
-  var columns = leash_view.crossing_columns(walk.braid.crossings.size, dogs)
+  var columns = leash_view.resting_columns(walk.braid.crossings.size, dogs)
   if walk.last_crossing_at is some(made) {
     edit last = columns[columns.size - 1]
     last = max(last, dogs - 3 - slide_speed * (walk.distance - made))

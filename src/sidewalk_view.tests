@@ -67,5 +67,5 @@ test "the paving's marks lie across the lanes, and none is a gray like the highl
 test "the longest braid fits between the hand and the dogs" {
   count = each(1..=21)
   dogs = dog_column(each(80, 81, 200))
-  expect leash_view.crossing_columns(count, dogs)[count - 1] + 1 < dogs
+  expect leash_view.resting_columns(count, dogs)[count - 1] + 1 < dogs
 }

@@ -7,13 +7,13 @@ import ./layout { first_tag_column, handle_column, row_of, ruler_levels, walker_
 import ./leash_view { color_of, falling, look_of, rising }
 import ./notice_view
 import ./obstacle_art { Picture }
+import ./palette { balloon, bold_white, white }
 import ./street { Kind, Obstacle, Treat, block_length, lot_length }
 import ./walk { Walk, body_rows }
 
 const sky: Color = 17
 const building_width = 14
 
-pub const balloon: Color = 201
 const biscuit: Color = 230
 
 const shortest_tag = " 2+ ↑ ".char_count()
@@ -91,7 +91,7 @@ fn draw_limit(edit canvas: Canvas, walk: Walk) {
 // The mark beside the ruler is at the height that was asked for, even above the limit.
 fn draw_ruler(edit canvas: Canvas, walk: Walk) {
   for level in 1..=ruler_levels {
-    ink = if level == walk.height { Ink { color: 231, bold: true } } else { Ink { color: 244 } }
+    ink = if level == walk.height { bold_white } else { Ink { color: 244 } }
     canvas.write(
       0,
       row_of(canvas, level),
@@ -100,7 +100,7 @@ fn draw_ruler(edit canvas: Canvas, walk: Walk) {
     )
   }
 
-  canvas.put(1, row_of(canvas, walk.wanted_height), '◄', Ink { color: 231, bold: true })
+  canvas.put(1, row_of(canvas, walk.wanted_height), '◄', bold_white)
 }
 
 // How a tag shows each advice.
@@ -215,7 +215,7 @@ fn draw_picture(edit canvas: Canvas, picture: Picture, left: Int, bottom_level: 
 
 // `side` is -1 for the far leg and 1 for the near one. They take turns to swing out at the knee.
 fn draw_leg(edit canvas: Canvas, walk: Walk, side: Int) {
-  ink = Ink { color: if side < 0 { 248 } else { 231 } }
+  ink = Ink { color: if side < 0 { 248 } else { white } }
   hip = walker_column + side
   knee = (walk.height + 1) / 2
   swing = if (walk.distance / 2 % 2 == 0) == (side < 0) { side } else { 0 }
@@ -255,7 +255,7 @@ fn draw_hanging_leashes(edit canvas: Canvas, walk: Walk) {
     look = look_of(walk.braid, handle)
     canvas.put(handle_column(handle), coat, '▄', Ink { color: look.ink.color })
     for row in coat + 1..canvas.rows {
-      canvas.put(handle_column(handle), row, look.upright, look.ink)
+      canvas.put(handle_column(handle), row, look.vertical, look.ink)
     }
   }
 }

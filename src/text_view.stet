@@ -4,20 +4,18 @@ import ./canvas { Canvas, Color, Ink }
 import ./game { Game }
 import ./layout { card_margin }
 import ./leash_view { color_of, falling, rising }
+import ./palette { bold_white, card, heading }
 import ./walk { heel_length }
 
 const bar: Color = 232
-pub const card: Color = 237
 const plain = Ink { color: 252 }
-const strong = Ink { color: 231, bold: true }
-pub const heading = Ink { color: 221, bold: true }
 
 pub fn score_bar(game: Game, columns: Size) -> Canvas {
   var canvas = Canvas.new(columns, 1, bar)
   walk = game.walk
-  canvas.write(1, 0, "Blocks {walk.blocks()}", strong)
+  canvas.write(1, 0, "Blocks {walk.blocks()}", bold_white)
   canvas.write(14, 0, "Best {game.best()}", plain)
-  canvas.write(25, 0, "Height {walk.height} of {walk.greatest_height()}", strong)
+  canvas.write(25, 0, "Height {walk.height} of {walk.greatest_height()}", bold_white)
 
   dog = walk.braid.dogs[walk.braid.tightest()]
   meter = "■".repeat(walk.greatest_height()) + "·".repeat(full_slack - walk.greatest_height())
@@ -84,7 +82,7 @@ pub fn draw_card(edit street: Canvas, game: Game) {
   height = lines.size + 2 * card_margin
   street.fill(middle - widest / 2 - 2, top - card_margin, widest + 4, height, card)
   for index, line in lines {
-    ink = if index == 0 { heading } else if index == lines.size - 1 { strong } else { plain }
+    ink = if index == 0 { heading } else if index == lines.size - 1 { bold_white } else { plain }
 
     street.write(middle - line.char_count() / 2, top + index, line, ink)
   }
