@@ -103,7 +103,34 @@ fn draw_ruler(edit canvas: Canvas, walk: Walk) {
   canvas.put(1, row_of(canvas, walk.wanted_height), '◄', bold_white)
 }
 
-// How a tag shows each advice.
+// A tag stays until its obstacle is past. The tags line up beside the leashes, nearest first, so
+// that none covers another.
+fn draw_tags(edit canvas: Canvas, walk: Walk, obstacles: [Obstacle]) {
+  treats = treats_in_view(walk, canvas.columns)
+  var free_column = first_tag_column
+  for obstacle in obstacles {
+    if walk.distance >= obstacle.end() { continue }
+    tag = tag_for(obstacle.kind, advice_for(walk, obstacle.kind))
+    width = tag.text.char_count()
+    left = tag_column(middle_column(walk, obstacle), width, free_column, canvas.columns)
+
+    // It moves up a row while a treat is in its place.
+    var level = tag_level(obstacle.kind)
+    if treats.any(treat => covers_bone(walk, treat, level, left, width)) { level += 1 }
+    canvas.write(left, row_of(canvas, level), tag.text, tag.ink)
+    free_column = left + width + 1
+  }
+}
+
+data Tag { text: Text, ink: Ink }
+
+// A tag gives the heights that get by, and what to do about them.
+fn tag_for(kind: Kind, needed: Advice) -> Tag {
+  heights = if kind.hangs_overhead() { "{kind.lowest}-{kind.highest}" } else { "{kind.lowest}+" }
+  (mark, color) = mark_and_color(needed)
+  Tag { text: " {heights} {mark} ", ink: Ink { color: 16, background: color, bold: true } }
+}
+
 table mark_and_color(needed: Advice) -> (Str, Color) {
   :stay     => ("ok", 120)
   :rise     => ("↑", 227)
@@ -111,43 +138,15 @@ table mark_and_color(needed: Advice) -> (Str, Color) {
   :untangle => ("untangle!", 203)
 }
 
-// A tag stays until its obstacle is past. The tags line up beside the leashes, nearest first, so
-// that none covers another.
-fn draw_tags(edit canvas: Canvas, walk: Walk, obstacles: [Obstacle]) {
-  var free_column = first_tag_column
-  for obstacle in obstacles {
-    if walk.distance < obstacle.end() {
-      free_column = draw_tag(edit canvas, walk, obstacle, free_column) + 1
-    }
-  }
-}
-
-// The tag gives the heights that get by. It goes over the obstacle, or under it if it hangs, but
-// not to the left of `free_column`. Returns the column after it.
-fn draw_tag(edit canvas: Canvas, walk: Walk, obstacle: Obstacle, free_column: Int) -> Int {
-  kind = obstacle.kind
-  heights = if kind.hangs_overhead() { "{kind.lowest}-{kind.highest}" } else { "{kind.lowest}+" }
-  (mark, color) = mark_and_color(advice_for(walk, kind))
-  text = " {heights} {mark} "
-  width = text.char_count()
-  middle = left_column(walk, obstacle) + kind.width / 2
-  var left = max(middle - width / 2, free_column)
+// Where a tag starts. It's centered on its obstacle's `middle`, but not left of `free_column`.
+fn tag_column(middle: Int, width: Size, free_column: Int, columns: Size) -> Int {
+  left = max(middle - width / 2, free_column)
 
   // A tag that has scrolled into view stays whole if its advice gets longer.
-  if middle + shortest_tag / 2 <= canvas.columns { left = min(left, canvas.columns - width) }
-
-  // It moves up a row while a treat is in its place.
-  var level = tag_level(kind)
-  is_taken = treats_in_view(walk, canvas.columns).any(treat => {
-    treat.level == level and left - bone_width < bone_column(walk, treat) < left + width
-  })
-
-  if is_taken { level += 1 }
-  ink = Ink { color: 16, background: color, bold: true }
-  canvas.write(left, row_of(canvas, level), text, ink)
-  left + width
+  if middle + shortest_tag / 2 <= columns { min(left, columns - width) } else { left }
 }
 
+// A tag goes over its obstacle, or under it if it hangs.
 fn tag_level(kind: Kind) -> Int {
   // A tag that moves up is still on the ruler's rows, which the pause card and the notices avoid.
   claim 1 <= result < ruler_levels
@@ -169,6 +168,11 @@ fn bone_column(walk: Walk, treat: Treat) -> Int {
   walker_column + treat.distance - walk.distance - bone_width / 2
 }
 
+// Whether `width` cells of this level, from column `left` on, have any of the treat's bone in them.
+fn covers_bone(walk: Walk, treat: Treat, level: Int, left: Int, width: Size) -> Bool {
+  treat.level == level and left - bone_width < bone_column(walk, treat) < left + width
+}
+
 // It's a bone with its row's number on it. It has no blocks as an obstacle has, and no box as a tag
 // has.
 fn draw_treat(edit canvas: Canvas, walk: Walk, treat: Treat) {
@@ -185,11 +189,14 @@ fn left_column(walk: Walk, obstacle: Obstacle) -> Int {
   walker_column + obstacle.start - walk.distance
 }
 
+fn middle_column(walk: Walk, obstacle: Obstacle) -> Int {
+  left_column(walk, obstacle) + obstacle.kind.width / 2
+}
+
 fn draw_overhead(edit canvas: Canvas, walk: Walk, obstacle: Obstacle) {
   kind = obstacle.kind
   (picture, support) = obstacle_art.overhead(kind) else return
-  left = left_column(walk, obstacle)
-  middle = left + kind.width / 2
+  middle = middle_column(walk, obstacle)
   headroom = kind.highest + body_rows
   match support {
     :trunk => canvas.fill(middle - 1, row_of(canvas, headroom), 2, headroom, 94)
@@ -198,7 +205,7 @@ fn draw_overhead(edit canvas: Canvas, walk: Walk, obstacle: Obstacle) {
     }
   }
 
-  draw_picture(edit canvas, picture, left, headroom + 1)
+  draw_picture(edit canvas, picture, left_column(walk, obstacle), headroom + 1)
 }
 
 fn draw_standing(edit canvas: Canvas, walk: Walk, obstacle: Obstacle) {
