@@ -1,9 +1,10 @@
 import extra/tui { Frame }
+import ./advice { advice_for }
 import ./fairness { perfect_walk, untangled }
 import ./onlooker { Screen, SeenTreat }
 import ./player { Player, down, pause, pause_too_soon, resume, right, start }
 import ./seeds { quiet_start, tree_first }
-import ./street { Street }
+import ./street { Kind, Obstacle, Street }
 import ./walk { Height }
 
 fn shows(walk: Walk, text: Str) -> Bool {
