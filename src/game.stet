@@ -1,5 +1,5 @@
 // One sitting, which is a series of walks.
-import ./braid { least_slack_of }
+import ./braid_spec { least_slack_of }
 import ./walk { Walk }
 
 pub type Phase = title | walking | paused | knotted

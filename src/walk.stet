@@ -1,9 +1,11 @@
 // One walk, from the first step to the knot.
 import random
-import ./braid { Braid, after_dogs, after_pass, are_a_pass_apart, full_slack, least_slack_of }
+import ./braid { Braid, full_slack }
+import ./braid_spec { after_dogs, after_pass, least_slack_of }
 import ./crossing { Crossing, Gap, Way, lane_count }
 import ./dog { Dog }
 import ./street { Obstacle, Smell, Street, Treat, block_length }
+import ./take_back_spec { are_a_pass_apart }
 import ./walk_spec { after_swerve, is_bump, is_startled, swerve_gap }
 
 // How many rows the legs grow or shrink in one step.
@@ -397,13 +399,13 @@ fn Walk.change_braid(edit self, change: BraidChange) {
     }
     :take_back => {
       restored = @without_last_pass.take() else return
-      proof braid.slack_is_close(restored.crossings, @braid.crossings)
+      proof take_back_spec.slack_is_close(restored.crossings, @braid.crossings)
       @braid = restored
     }
     :by_dogs(added) => {
       // The move is made in both braids, so that it stays done if the last pass is taken back.
       if edit @without_last_pass is some(other) {
-        proof braid.stay_a_pass_apart(other.crossings, @braid.crossings, added)
+        proof take_back_spec.stay_a_pass_apart(other.crossings, @braid.crossings, added)
         other.cross_dogs(added)
       }
 

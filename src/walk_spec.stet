@@ -1,6 +1,7 @@
 // What a step of a walk means. Only claims use this. It writes out the rules' numbers, and takes no
 // constant from the code, so that a slip in one can't change both.
-import ./braid { Braid, after_dogs, least_slack_of }
+import ./braid { Braid }
+import ./braid_spec { after_dogs, least_slack_of }
 import ./crossing { Crossing, Gap, Way }
 import ./street { Obstacle, Smell, Treat }
 import ./walk { Walk }
