@@ -30,9 +30,13 @@ pub fn handle_keys(edit game: Game) {
       game.ask_to_pause()
     }
   } else {
-    // At a knot, a Space may be one that came too late to pause.
-    takes_space = not game.phase() is :knotted
-    if (takes_space and ui.is_pressed(:char(' '))) or ui.is_pressed(:enter) { game.go() }
+    if game.phase() is :knotted {
+      // A Space here may be one that came too late to pause.
+      if ui.is_pressed(:enter) { game.start_next_walk() }
+    } else if ui.is_pressed(:char(' ')) or ui.is_pressed(:enter) {
+      if game.phase() is :title { game.start() } else { game.resume() }
+    }
+
     handle_quit_key()
   }
 }

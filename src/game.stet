@@ -14,8 +14,9 @@ pub type Game {
   // The distance at which this walk last went on from a pause, if it has.
   pub readonly went_on_at: Size? = none,
   has_started: Bool = false,
-  is_paused: Bool = false,
-  // A key has asked for a pause, which begins as soon as one is allowed.
+  // Ctrl-Z or a small window has paused the walk.
+  is_interrupted: Bool = false,
+  // Space, Esc or Q has asked for a pause, which begins as soon as one is allowed.
   wants_pause: Bool = false,
 }
 
@@ -30,7 +31,7 @@ pub fn Game.phase(self) -> Phase {
 
   if @walk.is_knotted() { return :knotted }
   if not @has_started { return :title }
-  if @is_paused or (@wants_pause and @may_pause()) { :paused } else { :walking }
+  if @is_interrupted or (@wants_pause and @may_pause()) { :paused } else { :walking }
 }
 
 fn Game.may_pause(self) -> Bool {
@@ -61,34 +62,45 @@ pub fn Game.ask_to_pause(edit self) {
 }
 
 // Pauses at once, however lately the walk went on.
-pub fn Game.pause(edit self) {
+pub fn Game.interrupt(edit self) {
   claim not @phase() is :walking
   claim identical(@walk, old @walk) and @earlier_best == old @earlier_best
 
-  @is_paused = true
+  @is_interrupted = true
 }
 
-// Starts or resumes the walk. After a knot it starts another, on the street with the next seed.
-pub fn Game.go(edit self) {
-  claim @best() == (old self).best()
+// Starts the first walk, from the title.
+pub fn Game.start(edit self) {
+  proved require @phase() is :title
+
   claim @phase() is :walking and not @is_stopping()
+  claim identical(@walk, old @walk) and @best() == (old self).best()
 
-  // A new walk hasn't had a pause.
-  claim if (old @walk).is_knotted() { @went_on_at is none }
-
-  // Only a knot ends a walk.
-  claim if (old @walk).is_knotted() {
-    identical(@walk, Walk.new(old @walk.street.seed +% 1))
-  } else {
-    identical(@walk, old @walk)
-  }
-
-  if @phase() is :paused { @went_on_at = @walk.distance }
-  if @walk.is_knotted() {
-    @earlier_best = @best()
-    @walk = Walk.new(@walk.street.seed +% 1)
-    @went_on_at = none
-  }
-
-  (@has_started, @is_paused, @wants_pause) = (true, false, false)
+  @has_started = true
+  @forget_pause()
 }
+
+pub fn Game.resume(edit self) {
+  proved require @phase() is :paused
+
+  claim @phase() is :walking and not @is_stopping()
+  claim identical(@walk, old @walk) and @best() == (old self).best()
+
+  @went_on_at = @walk.distance
+  @forget_pause()
+}
+
+pub fn Game.start_next_walk(edit self) {
+  // Only a knot ends a walk.
+  proved require @phase() is :knotted
+
+  claim @phase() is :walking and not @is_stopping()
+  claim @best() == (old self).best()
+
+  // The new walk has the next seed, and hasn't had a pause.
+  claim identical(@walk, Walk.new(old @walk.street.seed +% 1)) and @went_on_at is none
+
+  self = Game { walk: Walk.new(@walk.street.seed +% 1), earlier_best: @best(), has_started: true }
+}
+
+fn Game.forget_pause(edit self) { (@is_interrupted, @wants_pause) = (false, false) }

@@ -25,10 +25,19 @@ pub fn show(edit game: Game) {
   }
 
   // Only the player starts a walk or ends a pause, by Space or Enter.
-  claim if not (old game).phase() is :walking and game.phase() is :walking { Game.go called }
-  claim before Game.go(_) {
+  claim if not (old game).phase() is :walking and game.phase() is :walking {
+    Game.start called or Game.resume called or Game.start_next_walk called
+  }
+
+  claim before Game.start(_) {
     last ui.is_pressed(key) returned true and key is :char(' ') | :enter
   }
+
+  claim before Game.resume(_) {
+    last ui.is_pressed(key) returned true and key is :char(' ') | :enter
+  }
+
+  claim before Game.start_next_walk(_) { last ui.is_pressed(key) returned true and key is :enter }
 
   // The score card stays until Enter is pressed.
   claim if (old game).phase() is :knotted {
@@ -91,14 +100,14 @@ fn show_in_window(edit game: Game, columns: Size, rows: Size) {
     return
   }
 
-  if controls.is_suspending() { game.pause() } else { controls.handle_keys(edit game) }
+  if controls.is_suspending() { game.interrupt() } else { controls.handle_keys(edit game) }
   if game.phase() is :walking and ui.every("step", game.walk.pace()) { game.walk.step() }
   ui.canvas((edit frame) => draw(edit frame, game))
 }
 
 fn ask_for_room(edit game: Game) {
   // This needs no handler, since pausing again changes nothing.
-  game.pause()
+  game.interrupt()
   controls.handle_quit_key()
   ui.text(
     "The walker needs {min_columns} columns and {min_rows} rows. Enlarge the window, or press Q to quit."
