@@ -1,6 +1,5 @@
 // Proves that the game can be played, by playing it. The game itself runs none of this.
 import ./advice { advice_for }
-import ./braid
 import ./crossing { Gap, Way }
 import ./dog { Dog }
 import ./street { Kind, lot_length }

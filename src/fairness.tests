@@ -23,6 +23,17 @@ test "a treat can be given to dogs that have been neglected" (seed: Int) {
   expect undoes_six(walk)
 }
 
+test "a walker whose tag says ok can make any run of moves" (
+  seed: Int,
+  kind: Kind,
+  moves: List<Move>,
+) {
+  var walk = Walk.new(seed)
+  walk.reach_for(kind.lowest)
+  for _ in 0..4 { walk.step() }
+  expect stays_clear(walk, kind, moves)
+}
+
 test "a tag's first arrow leads to a height that gets by, under any limit that allows one" {
   kind = each(Kind.all)
   var walk = Walk.new(1)

@@ -1,5 +1,6 @@
-// Compares walks without T with ones that were recorded before there were treats. The numbers came
-// from that program, so they're never to be worked out again from this one.
+// Compares walks with ones that were recorded before there were treats. The numbers came from that
+// program, so they're never to be worked out again from this one. It had no T or Backspace, and its
+// ↓ didn't stop at the limit, so these walks use none of the three.
 import random
 import ./dog { Dog }
 import ./street { Street, lot_length }
@@ -35,7 +36,7 @@ fn played(steps_per_pass: Int) -> (Int, u64) {
   (steps, digest)
 }
 
-test "a walk without T goes as it did before there were treats, crossing for crossing" {
+test "a walk without T, Backspace or ↓ goes as it was recorded, crossing for crossing" {
   expect played(2) == (108000, 3063531418593509855)
   expect played(9) == (41294, 9870769797201521764)
   expect played(40) == (10004, 8638054913061559990)

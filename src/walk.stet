@@ -9,7 +9,7 @@ import ./take_back_spec { are_a_pass_apart }
 import ./walk_spec { after_swerve, is_bump, is_startled, swerve_gap }
 
 // How many rows the legs grow or shrink in one step.
-pub const leg_speed = 2
+const leg_speed = 2
 
 // There's time between two obstacles to get from any height to any other.
 claim leg_speed * street.clear_length >= full_slack - 1
@@ -19,7 +19,7 @@ const scent_range = 14
 const steps_per_swerve = 3
 
 // How many crossings the dogs make when a bump startles them.
-pub const crossings_per_bump = 3
+const crossings_per_bump = 3
 
 // The walker's coat, face and hat are on top of the legs.
 pub const body_rows = 3
