@@ -1,6 +1,9 @@
 # The Very Tall Dog Walker
 
-A game for the terminal. Stride over street obstacles on telescopic legs, and undo the braid that your five dogs keep making of their leashes. Your score is the blocks that you cover before it all winds up in a knot.
+This is a game for the terminal, in which you walk five dogs on telescopic legs. The dogs keep braiding their leashes, and the tighter the braid gets, the less tall you can be. You have to undo it in time to stride over whatever stands in the street. Your score is the number of blocks that you cover before it all winds up in a knot.
+
+## Running it
+Build the game with the Stet toolchain, from this folder, and then run it:
 
     stet build
     tmp/main              # a new street each time
@@ -8,8 +11,18 @@ A game for the terminal. Stride over street obstacles on telescopic legs, and un
 
 It needs a terminal of at least 80 columns and 24 rows, and looks best in 256 colors. A stalled terminal doesn't pause the walk, which goes on unseen, and a slow one slows it.
 
+## A first walk
+Run `tmp/main --seed 7`. This walk takes about 12 seconds, so read it through first, or press Space to pause and again to go on.
+
+1. Press **Space** to leave the title, and **↑** twice. The top bar says "Height 3 of 9". The tag under the tree says "1-3 ok", so you'll fit below its branches.
+2. After two seconds, two dogs cross their leashes. The bar says "Height 3 of 8" and "Tightest leash: Mabel", and the crossing has a C beside it.
+3. Press **C** before the balloon reaches you. The crossing comes undone, and the bar says "Height 3 of 9" again.
+4. Walk into the treat that hangs from the balloon. The screen says "Caught a treat!" and "Treats 2".
+5. When the tree is behind you, press **T** and **→**. The curb says "Heel! 18" and counts down while the dogs undo their new crossings. You shoot up, and the bus shelter's tag says "6+ ok" by the time you reach it.
+6. Past the shelter, the bar says "Blocks 1". Press **Q**, and a card says "SIT. STAY.". Press **Q** again, and the game prints "Best walk: 1 block".
+
 ## How to play
-Each leash starts with 9 slack, and loses one for each crossing that it's in. The leash with the least slack is highlighted, and its slack is as tall as you can get. A bus shelter needs 6. If you bump into something, the startled dogs make three more crossings. A leash with no slack is a knot.
+Each leash starts with 9 slack, and loses one for each crossing that it's in. The leash with the least slack is highlighted, and its slack is as tall as you can get. A bus shelter needs 6. If you bump into something, the startled dogs make three more crossings. A leash with no slack is a knot, which ends the walk.
 
 The ◄ beside the ruler marks the height that you asked for, which your legs spring back to as slack returns. An obstacle's tag gives the heights that get by, and says ok when both that height and your present one do.
 
@@ -42,73 +55,43 @@ The stroke in the middle of a crossing is the leash that's on top. Find the same
 Z first would only add a crossing, since the first one shares a lane with the second and blocks it. Crossings of two separate pairs of leashes don't block each other.
 
 ## What's proved
-These hold on every street and for every tangle. They're about the game's state, and about what a key may do. That each key does its job and nothing more, that steps come on time and that the screen shows the state are only tested.
+`stet prove --thorough` proves these things about the game's state, on every street and for every tangle. NOTES.md gives the rules in more detail.
 
-**The braid**
-- A new crossing, from the dogs or the hand, cancels exactly when its opposite is there with no blocking crossing between them. All the others stay, in order, and no pair that could cancel is ever left.
-- A leash's slack is 9 less the crossings that it's in. A move changes the slack of just the two leashes in it, by one.
-- Short of a knot, a pass is always made, and never moves a dog. Any such tangle comes undone with one pass for each crossing, if the dogs add no more.
-
-**Taking a pass back**
-- Short of a knot, taking back the last pass always puts the leashes back in their old order in the hand. If the dogs haven't moved since, the crossings and the slack are just what they were too.
-- Whatever the dogs have done, it moves no dog. It adds or removes one crossing that the hand can reach, and all the others stay, in order. If the dogs have moved, that crossing's place and which leash is on top are only tested.
-- A pass is taken back once at most, and a new walk has none to take back. Steps, treats and changes of height neither count as passes nor forget the last one, and nor does a pause.
-- It never changes the distance, the score, the pouch or the height that you asked for. A lower limit pulls the walker down at once.
-- Only Backspace takes a pass back, or Ctrl-H, which some terminals send for it.
-
-**A step**
-- Unless the dogs are at heel, at every third step the dog whose smell is nearest moves one lane toward it, if that's within 14 steps and it isn't in that lane yet.
-- If that ties the knot, nothing is bumped. Otherwise the walker bumps an obstacle exactly when they're at it, at a height that doesn't get by, and haven't bumped it already. The height that counts is the one after that dog's move, which can pull the walker down. No obstacle is bumped twice.
-- A bump adds three crossings, none of which cancels, and stops early only at a knot. A step does nothing else to the crossings.
-
-**Treats and the heel**
-- Each block has a treat at its step 46, on a row from 5 to 9, and the first is on row 6. It's caught exactly when that step ends with it 1 to 3 rows above the walker's height, and there's room in the pouch.
-- The pouch starts each walk with one treat, gains one for each catch and loses one for each that's given. Nothing else changes it, and it never holds more than three.
-- Giving a treat puts the dogs at heel for 18 steps. With an empty pouch, at heel or after a knot, it does nothing. Each step counts one off, and only a bump or a knot ends it sooner.
-- At heel no smell is chased, and every third step undoes the crossing nearest the dogs, before any bump. With no bump, and no pass made or taken back, one treat undoes six crossings, or all of them if there are fewer.
-- Dogs at heel never tighten a leash, unless the walker bumps something.
-- Only T brings the dogs to heel. Without it, every step follows the rules under "A step", whatever you catch.
-
-**Height**
-- The leash that's picked as the tightest has the least slack, and the walker is never taller than that.
-- At each step the legs move two rows toward the height that you want, unless they get there or that leash holds them back. So four steps are enough to get as tall as it allows, if its slack stays the same.
-- Asking to be shorter asks for the limit if you had asked for more than that, and otherwise for one row less, down to 1.
-- If the height that you asked for doesn't get by an obstacle, and the game doesn't advise untangling, one move the way that it advises asks for a nearer height, and never skips past those that get by.
-- Once the game judges your height ok for an obstacle, you stay at a height that gets by it, unless you ask for another or the tightest leash gets too short for it. The dogs, a wrong pass or Backspace can all shorten that leash. What the tag shows, whether ok, an arrow or "untangle!", is only tested.
-
-**The end and the score**
-- The walk goes on until a leash has no slack. After that, no step or pass changes it, no pass can be taken back, and the next walk has the next seed.
-- The score is the whole blocks of 120 steps. No key changes it or starts another walk before the knot, and the best score never falls. Nothing moves during a pause.
-- The time that's set for a step is 100 ms at first and 30 ms from block 40, and never grows. A step is only taken at a beat of that timer, and only one.
-- After a knot, the walk and its score stay as they are until Enter is pressed.
-
-**Pauses**
-- Only Space or Enter starts a walk or ends a pause.
-- Ctrl-Z, or a window under 80 by 24, stops the walk just as it was, and no key changes it while the window is that small. That the game notices either is only tested.
-- No other pause comes within 20 steps of going on from the last one.
-- A pause that's been asked for isn't forgotten while the walk goes on, and doesn't wait past the 20th step. A walk's first pause never waits.
-
-**A fair street**
-- Every obstacle has a height that gets by it, and at least 12 clear steps before it. If you ask for that height as soon as the last obstacle is behind you, you get by, as long as every leash keeps more slack than that height.
-- A player who makes at most one change of one row and one pass at each step can walk any distance with no bump and no knot. This counts steps, and doesn't say that a person is quick enough.
-
-It isn't proved that the game never hits an internal error. Indexes and arithmetic that aren't proved safe are checked as it runs.
+- **The braid.** Crossings stay in order, and a new one cancels exactly when nothing blocks it from its opposite. Each costs its two leashes one slack. Passes can undo any tangle short of a knot, and never move a dog.
+- **Taking a pass back.** It works once, and changes one crossing. It moves no dog, and leaves the score, the pouch and the height that you asked for alone. If the dogs haven't moved since the pass, it restores the braid exactly.
+- **Height.** You're never taller than the least slack, and can always get that tall. The height that you ask for never skips past those that get by an obstacle, if it was wrong and you move it as the game advises.
+- **A step.** The dogs swerve or step back, the legs move, and you bump an obstacle or catch a treat just when the rules say. No obstacle is bumped twice, and none after a knot.
+- **Treats.** The pouch changes only when a treat is caught or given, and holds three at most. Dogs at heel never tighten a leash, unless you bump something.
+- **The end and the score.** A walk ends only at a knot, and then stays as it is until you press Enter. The score is the whole blocks covered, and the best never falls.
+- **Pauses.** Nothing moves during a pause, and only Space or Enter ends one. The next is at least 20 steps later, unless Ctrl-Z or a small window causes it.
+- **A fair street.** One change of a row and one pass at each step are enough to walk any distance with no bump and no knot. This counts steps, and doesn't say that a person is quick enough.
 
 ## What's only tested
-- **The screen.** The tests read whole screens as a player would. They compare the drawn crossings with the braid, at every length and while one slides, and follow each leash from the hand to its dog, checking its color, its label and the highlight. They also check the hints, the key instructions, the top bar, the height limit, the ruler's mark, the smells' lanes and colors, where an obstacle is drawn, and that its tag and picture show the heights that get by. They check that a tag stays whole until its obstacle is past, and that nothing but the highlight makes a band along a lane. They check the pouch, the count at heel, a treat's row and column, the notice of a catch, that a treat hides no tag or leash, and that its number can be read until it reaches the leashes. They check that a pause hides no tag, treat's number or leash, in windows of many sizes. They check that the dogs differ in 16 colors and in 256. The skyline isn't checked.
-- **The keys and the clock.** Which key does what, that steps are really taken at their times, and that a resize or Ctrl-Z reaches the game. The pauses and their cards are compared with a small model of the rules.
-- **What's left to chance.** Which obstacles and smells turn up, the rows of the later treats, which way a dog goes, and where startled dogs cross. Streets, and walks without T, Backspace or ↓, are compared with ones that were recorded before there were treats. The least height that each obstacle needs is checked against its picture.
-- **The difficulty,** with simulated players of different speeds, with and without treats.
-- **The program itself:** `--seed`, the best score that's printed, suspending at Ctrl-Z, and putting the terminal back. test/run.stet plays a short walk on the built program.
+`stet test --thorough --scripts` checks the rest, on examples and on generated input.
+
+- **The screen.** The tests read whole screens as a player would, and check the leashes, the highlight, the tags, the treats, the bars and the cards. They don't check the skyline.
+- **The keys and the clock.** They check that each key does its job, that steps come on time, and that the game notices a resize or Ctrl-Z.
+- **Backspace after the dogs have moved.** They check where its crossing goes, and which leash is on top.
+- **Chance and difficulty.** They compare streets and walks with recorded ones, and check how far simulated players get at different speeds.
+- **The program.** They check `--seed`, the printed score, the exit codes, the first walk above, and that the terminal is put back.
+
+It isn't proved that the game never hits an internal error. Indexes and arithmetic that aren't proved safe are checked as it runs.
 
 ## The code
 | In src/ | What it has |
 |-|-|
 | crossing, braid | Crossings, how they cancel, and slack |
-| leash_spec, walk_spec | What following a leash and taking a step mean, for the proofs |
-| fairness | Proofs that play the game, to show that it can be played |
 | dog, street | The dogs, and the obstacles, smells and treats that a seed gives |
 | walk, game | One walk, and a sitting of several |
+| advice | What a tag tells the player to do |
 | keys, controls | What each key does |
-| view, the `_view` files, obstacle_art, canvas | The screen |
+| view | The whole screen, and when keys and steps are taken |
+| layout, palette | Where things go on the screen, and the colors that they share |
+| the `_view` files, obstacle_art, canvas | How each thing is drawn |
 | main | The command line and the terminal |
+| leash_spec, braid_spec, walk_spec | What following a leash, canceling and taking a step mean, for the proofs |
+| take_back_spec | The proofs that only Backspace needs |
+| fairness | Proofs that play the game, to show that it can be played |
+| player.tests, onlooker.tests, seeds.tests | What the other `.tests` files share, to press keys, read the screen and choose a street |
+
+test/run.stet plays a short walk on the built program.
