@@ -377,6 +377,11 @@ type BraidChange = pass(Gap, Way) | take_back | by_dogs(Crossing)
 fn Walk.change_braid(edit self, change: BraidChange) {
   proved require not @is_knotted()
 
+  // Dogs at heel make no move but to step back.
+  proved require if change is :by_dogs(added) and @heel_steps > 0 {
+    @braid.crossings.last() == added.opposite()
+  }
+
   // Only a new crossing lowers the limit, and only by one.
   claim least_slack_of(old @braid.crossings) - least_slack_of(@braid.crossings)
     <= if @braid.crossings.size > old @braid.crossings.size { 1 } else { 0 }
