@@ -58,12 +58,12 @@ Z first would only add a crossing, since the first one shares a lane with the se
 `stet prove --thorough` proves these things about the game's state, on every street and for every tangle. NOTES.md gives the rules in more detail.
 
 - **The braid.** Crossings stay in order, and a new one cancels exactly when nothing blocks it from its opposite. Each costs its two leashes one slack. Passes can undo any tangle short of a knot, and never move a dog.
-- **Taking a pass back.** It works once, and changes one crossing. It moves no dog, and leaves the score, the pouch and the height that you asked for alone. If the dogs haven't moved since the pass, it restores the braid exactly.
-- **Height.** You're never taller than the least slack, and can always get that tall. The height that you ask for never skips past those that get by an obstacle, if it was wrong and you move it as the game advises.
+- **Taking a pass back.** Short of a knot, it works once, and changes one crossing. It moves no dog, and leaves the score, the pouch and the height that you asked for alone. If the dogs haven't moved since the pass, it restores the braid exactly.
+- **Height.** You're never taller than the least slack, and can always get that tall. If you've asked for the wrong height, and the game advises going up or down, one move that way never skips the heights that get by.
 - **A step.** The dogs swerve or step back, the legs move, and you bump an obstacle or catch a treat just when the rules say. No obstacle is bumped twice, and none after a knot.
 - **Treats.** The pouch changes only when a treat is caught or given, and holds three at most. Dogs at heel never tighten a leash, unless you bump something.
 - **The end and the score.** A walk ends only at a knot, and then stays as it is until you press Enter. The score is the whole blocks covered, and the best never falls.
-- **Pauses.** Nothing moves during a pause, and only Space or Enter ends one. The next is at least 20 steps later, unless Ctrl-Z or a small window causes it.
+- **Pauses.** Nothing moves during a pause, and only Space or Enter ends one. That walk's next pause is at least 20 steps later, unless Ctrl-Z or a small window causes it.
 - **A fair street.** One change of a row and one pass at each step are enough to walk any distance with no bump and no knot. This counts steps, and doesn't say that a person is quick enough.
 
 ## What's only tested
